@@ -1,0 +1,87 @@
+// The ringing of the gong: how loudly each pattern sounds, as it's rubbed, struck and touched.
+import ./hands { Notch }
+import ./patterns { Pattern }
+import ./point { Point }
+import ./rubbing { Contact, Motion }
+import ./shaking { Shaking, Voice }
+import ./shape { Atlas }
+
+// These rates are per second, as in exp(-rate × seconds).
+const swell_rate = 7.0
+const bow_damping = 7.0
+const finger_damping = 30.0
+
+const mallet_force = 0.55
+
+// A pattern that has faded to this level has stopped.
+const faintest = 0.004
+
+// The bow at work. Its pressure is from 0 to 1.
+pub data Rub { notch: Notch, pressure: F64 }
+
+pub type Gong { pub readonly atlas: Atlas, levels: List<F64> }
+
+pub fn Gong.new(atlas: Atlas) -> Gong { Gong { atlas, levels: List.filled(Pattern.all.size, 0.0) } }
+
+// From 0 to 1.
+pub fn Gong.level(self, pattern: Pattern) -> F64 { @levels[Int(pattern)] }
+
+pub fn Gong.loudest(self) -> Pattern? {
+  Pattern.all.filter(pattern => @level(pattern) > 0.0).max_by(pattern => @level(pattern))
+}
+
+pub fn Gong.shaking(self) -> Shaking {
+  sounding = Pattern.all.filter(pattern => @level(pattern) > 0.0)
+  Shaking {
+    voices: sounding.map(pattern => Voice { shape: @atlas.shape(pattern), level: @level(pattern) }),
+  }
+}
+
+// How much a pattern moves at all of these places together.
+fn motion(atlas: Atlas, pattern: Pattern, places: [Point]) -> F64 {
+  shape = atlas.shape(pattern)
+  places.sum(place => shape.rise_at(place).abs())
+}
+
+fn in_millionths(amount: F64) -> Motion {
+  (amount * F64(rubbing.full)).to_int_clamped(0, 100 * rubbing.full)
+}
+
+// What each pattern meets at the bow and the fingers, in the order of `Pattern.all`.
+pub fn contacts(atlas: Atlas, notch: Notch, fingers: [Point]) -> List<Contact> {
+  spot = hands.spot_of(notch)
+  Pattern.all.map(pattern => Contact {
+    at_bow: in_millionths(motion(atlas, pattern, [spot])),
+    under_fingers: in_millionths(motion(atlas, pattern, fingers)),
+  })
+}
+
+// The level at which the bow would hold each pattern.
+fn Gong.driven_levels(self, rub: Rub, fingers: [Point]) -> List<F64> {
+  shares = rubbing.shares(contacts(@atlas, rub.notch, fingers))
+  shares.map(share => rub.pressure * F64(share) / F64(rubbing.full))
+}
+
+// Left to themselves, the high notes die first.
+fn fading_rate(pattern: Pattern) -> F64 { 0.25 + 0.09 * pattern.wave_number }
+
+pub fn Gong.ring(edit self, seconds: F64, rub: Rub?, fingers: [Point]) {
+  targets = rub.map(bow => @driven_levels(bow, fingers)) else List.filled(@levels.size, 0.0)
+  damping = if rub is none { 0.0 } else { bow_damping }
+  for i, pattern in Pattern.all {
+    touched = motion(@atlas, pattern, fingers)
+    falling_rate = fading_rate(pattern) + damping + finger_damping * touched * touched
+    rate = if @levels[i] < targets[i] { swell_rate } else { falling_rate }
+    level = targets[i] + (@levels[i] - targets[i]) * (-rate * seconds).exp()
+    @levels[i] = if targets[i] == 0.0 and level < faintest { 0.0 } else { level }
+  }
+}
+
+// A blow wakes every pattern at once, each by how much it moves where the mallet lands.
+pub fn Gong.strike(edit self, place: Point) {
+  if not place.is_on_gong() { return }
+  for i, pattern in Pattern.all {
+    struck = motion(@atlas, pattern, [place])
+    @levels[i] = min(@levels[i].hypot(mallet_force * struck * struck), 1.0)
+  }
+}

@@ -1,0 +1,75 @@
+import math { pi }
+
+fn ring_for(edit gong: Gong, seconds: Int, rub: Rub?, fingers: [Point]) {
+  for _ in 0..seconds * 20 { gong.ring(0.05, rub, fingers) }
+}
+
+// This goes by the formula, and not by the grid that the gong reads.
+fn exact_motion(pattern: Pattern, place: Point) -> F64 {
+  pattern.rise(pattern.swing_at(place.length()), place.bearing()).abs()
+}
+
+test "a rub brings out the pattern that moves most at the bow and least under the fingers" {
+  atlas = Atlas()
+  for notch in 0..hands.notch_count {
+    for count in 0..=2 {
+      fingers = List.filled_by(count, i => Point.at(F64(notch + 3 * i), 0.3 + F64(i) * 0.4))
+      var gong = Gong(atlas)
+      ring_for(edit gong, 2, Rub { notch, pressure: 1.0 }, fingers)
+      favors = Pattern.all.map(pattern => {
+        exact_motion(pattern, hands.spot_of(notch))
+          - 2.0 * fingers.sum(finger => exact_motion(pattern, finger))
+      })
+
+      best = favors.max() else 0.0
+      if gong.loudest() is some(loudest) {
+        expect favors[Int(loudest)] > best - 0.05
+      } else {
+        expect best < 0.05
+      }
+    }
+  }
+}
+
+test "the bow holds its favorite at the level of its pressure, and the note dies once it's lifted" {
+  var gong = Gong(Atlas())
+  expect gong.loudest() is none and gong.shaking().at(Point { x: 0.5 }) == 0.0
+  ring_for(edit gong, 2, Rub { notch: 0, pressure: 0.6 }, [])
+  favorite = gong.loudest() else panic("the gong is sounding")
+  expect gong.level(favorite).is_near(0.6, 0.001)
+  ring_for(edit gong, 1, none, [])
+  expect 0.05 < gong.level(favorite) < 0.5
+  ring_for(edit gong, 10, none, [])
+  expect gong.loudest() is none
+}
+
+test "a blow wakes the patterns that move where it lands, and no others" {
+  var gong = Gong(Atlas())
+  gong.strike(Point { x: 1.2 })
+  expect gong.loudest() is none
+  gong.strike(Point.at(pi / 4.0, 0.7))
+  expect gong.level(:bun) < 1e-6 and gong.level(:pie) > 0.1
+  expect Pattern.all.count(pattern => gong.level(pattern) > 0.1) > 5
+}
+
+test "a finger kills a ringing pattern that moves beneath it, and spares one that doesn't" {
+  var free = Gong(Atlas())
+  free.strike(Point.at(0.0, 0.8))
+  var touched = copy free
+  ring_for(edit free, 1, none, [])
+  ring_for(edit touched, 1, none, [Point.at(pi / 4.0, 0.7)])
+  expect free.level(:pie) > 0.1 and touched.level(:pie) == 0.0
+  expect free.level(:bun) > 0.1 and touched.level(:bun).is_near(free.level(:bun), 1e-6)
+}
+
+test "hammering never takes a pattern past its full level" {
+  var gong = Gong(Atlas())
+  for _ in 0..50 { gong.strike(Point { y: 0.9 }) }
+  expect Pattern.all.all(pattern => 0.0 <= gong.level(pattern) <= 1.0)
+}
+
+test "downhill leads toward a still line" {
+  shaking = Shaking { voices: [Voice { shape: Atlas().shape(:bun), level: 1.0 }] }
+  way = shaking.downhill(Point { x: 0.4, y: -0.6 })
+  expect way.x > 0.0 and way.y > 0.0
+}
