@@ -1,0 +1,106 @@
+// One grain, which rests, hops and may fall off.
+import math { pi }
+import ./dice { Dice }
+import ./point { Point }
+import ./shaking { Shaking }
+
+// A grain hops when the shaking passes its `threshold`. On metal that shakes at level 1, the hop is
+// about `stride` long and lasts about `airtime` seconds. A full jar holds `jar` grains.
+pub table Kind | title: Str    | threshold: F64 | stride: F64 | airtime: F64 | jar: Size {
+  poppy        | "Poppy seeds" | 0.07           | 0.034       | 0.09         | 9000
+  salt         | "Salt"        | 0.17           | 0.026       | 0.09         | 6000
+  pepper       | "Peppercorns" | 0.3            | 0.06        | 0.2          | 90
+}
+
+// Even the feeblest hop goes this part of a stride, so that grains land all across a still line
+// and don't queue along its edge.
+const shortest_hop = 0.3
+
+// The tilt of the metal throws a grain toward the quiet by this part of a hop, at the most.
+const lean = 0.62
+
+// Where the shaking has this slope, a grain leans half as much as it can.
+const gentle_slope = 1.0
+
+// A grain that falls off rolls for this long, at up to this speed.
+const rolling_seconds = 0.35
+const rolling_speed = 0.7
+
+pub type Stage = resting | hopping | spilled
+
+pub type Grain {
+  pub readonly kind: Kind,
+  pub readonly place: Point,
+  pub readonly stage: Stage,
+  velocity: Point = Point {},
+  seconds_left: F64 = 0.0,
+  seconds_aloft: F64 = 0.0,
+}
+  // A grain counts as spilled exactly when it's off the metal.
+  claim (@stage == :spilled) == not @place.is_on_gong()
+
+pub fn Grain.new(kind: Kind, place: Point) -> Grain {
+  Grain { kind, place, stage: if place.is_on_gong() { :resting } else { :spilled } }
+}
+
+// How high it is, in the gong's radii.
+pub fn Grain.height(self) -> F64 {
+  if @stage != :hopping { return 0.0 }
+  0.2 * @seconds_aloft * (pi * @seconds_left / @seconds_aloft).sin()
+}
+
+pub fn Grain.advance(edit self, seconds: F64, shaking: Shaking, edit dice: Dice) {
+  // A grain hops when, and only when, the shaking beneath it is strong enough.
+  claim if old @stage == :resting {
+    if shaking.at(old @place) > @kind.threshold {
+      @stage == :hopping
+    } else {
+      identical(self, old self)
+    }
+  }
+
+  claim if old @stage == :spilled { @stage == :spilled }
+  claim @kind == old @kind
+
+  match @stage {
+    :resting => {
+      strength = shaking.at(@place)
+      if strength > @kind.threshold { @take_off(strength, shaking.downhill(@place), edit dice) }
+    }
+    :hopping => @fly(seconds, edit dice)
+    :spilled => @roll(seconds)
+  }
+}
+
+fn Grain.take_off(edit self, strength: F64, downhill: Point, edit dice: Dice) {
+  require @stage == :resting
+
+  direction = downhill * (lean / (downhill.length() + gentle_slope)) + dice.in_disc(1.0)
+  vigor = min(strength, 1.0)
+  @stage = :hopping
+  @seconds_aloft = @kind.airtime * (0.5 + 0.5 * vigor) * dice.between(0.6, 1.4)
+  @seconds_left = @seconds_aloft
+  @velocity = direction * (@kind.stride * (shortest_hop + vigor) / @seconds_aloft)
+}
+
+fn Grain.fly(edit self, seconds: F64, edit dice: Dice) {
+  // A long frame ends the hop where it would have ended anyway.
+  @place = @place + @velocity * min(seconds, @seconds_left)
+  @seconds_left -= seconds
+  if @place.is_on_gong() {
+    @stage = if @seconds_left > 0.0 { :hopping } else { :resting }
+  } else {
+    @stage = :spilled
+    @velocity = (@place + dice.in_disc(0.6)) * (rolling_speed * dice.between(0.15, 0.8))
+    @seconds_left = rolling_seconds
+  }
+}
+
+fn Grain.roll(edit self, seconds: F64) {
+  require @stage == :spilled
+
+  if @seconds_left <= 0.0 { return }
+  next = @place + @velocity * (min(seconds, @seconds_left) * @seconds_left / rolling_seconds)
+  @seconds_left -= seconds
+  if not next.is_on_gong() { @place = next }
+}

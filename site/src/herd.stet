@@ -1,0 +1,81 @@
+// All the grains that have been poured, whether they're on the gong or on the cloth.
+import ./dice { Dice }
+import ./grain { Grain, Kind }
+import ./point { Point }
+import ./shaking { Shaking }
+
+// Grains that are scattered over the whole gong land within this radius.
+const scatter_radius = 0.97
+
+pub type Herd { pub readonly grains: List<Grain> = [], pub readonly poured: Int = 0 }
+  // Grains on the plate and grains spilled always total those poured.
+  claim @grains.count(is_on_gong) + @grains.count(is_spilled) == @poured
+  claim @grains.size == @poured
+
+fn is_on_gong(grain: Grain) -> Bool { grain.place.is_on_gong() }
+
+fn is_spilled(grain: Grain) -> Bool { grain.stage == :spilled }
+
+pub fn Herd.new() -> Herd { Herd {} }
+
+pub data Tally { on_gong: Int, spilled: Int, poured: Int }
+
+pub fn Herd.tally(self) -> Tally {
+  claim result.on_gong + result.spilled == result.poured
+  claim result.on_gong == @grains.count(grain => grain.place.is_on_gong())
+  claim result.poured == @grains.size
+
+  Tally { on_gong: @grains.count(is_on_gong), spilled: @grains.count(is_spilled), poured: @poured }
+}
+
+pub fn Herd.left_in_jar(self, kind: Kind) -> Int {
+  kind.jar - @grains.count(grain => grain.kind == kind)
+}
+
+// Pours `wanted` grains within `spread` of a place, or as many as the jar still holds. Any that
+// miss the gong are spilled at once.
+pub fn Herd.pour(edit self, kind: Kind, wanted: Size, middle: Point, spread: F64, edit dice: Dice) {
+  claim @poured == old @poured + max(0, min(wanted, old @left_in_jar(kind)))
+
+  for _ in 0..min(wanted, @left_in_jar(kind)) {
+    @grains.push(Grain(kind, middle + dice.in_disc(spread)))
+    @poured += 1
+  }
+}
+
+pub fn Herd.scatter(edit self, kind: Kind, wanted: Size, edit dice: Dice) {
+  @pour(kind, wanted, Point {}, scatter_radius, edit dice)
+}
+
+// Gathers up every grain, spilled or not, and sprinkles them over the gong again.
+pub fn Herd.sweep_up(edit self, edit dice: Dice) {
+  claim @poured == old @poured
+
+  for edit grain in @grains { grain = Grain(grain.kind, dice.in_disc(scatter_radius)) }
+}
+
+pub fn Herd.advance(edit self, seconds: F64, shaking: Shaking, edit dice: Dice) {
+  claim @poured == old @poured
+
+  // A resting grain hops when the shaking beneath it is strong enough, and otherwise stays put.
+  claim every i, before in old @grains {
+    if before.stage == :resting {
+      if shaking.at(before.place) > before.kind.threshold {
+        @grains[i].stage == :hopping
+      } else {
+        identical(@grains[i], before)
+      }
+    }
+  }
+
+  // Nothing spoils a finished figure on a silent gong, and nothing climbs back off the cloth.
+  claim every i, before in old @grains {
+    if shaking.voices.is_empty() and before.stage == :resting { identical(@grains[i], before) }
+  }
+
+  claim every i, before in old @grains {
+    if is_spilled(before) { is_spilled(@grains[i]) }
+  }
+
+  for edit grain in @grains { grain.advance(seconds, shaking, edit dice) }
+}

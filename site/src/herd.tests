@@ -1,0 +1,56 @@
+import ./patterns { Pattern }
+import ./shaking { Voice }
+import ./shape { Shape }
+
+fn sounding(pattern: Pattern, level: F64) -> Shaking {
+  Shaking { voices: [Voice { shape: Frozen.of(Shape(pattern)), level }] }
+}
+
+fn shake(edit herd: Herd, shaking: Shaking, seconds: Int, edit dice: Dice, frame_rate: Int = 60) {
+  for _ in 0..seconds * frame_rate { herd.advance(1.0 / F64(frame_rate), shaking, edit dice) }
+}
+
+// The bun's still lines are the two diagonals.
+fn is_near_a_diagonal(grain: Grain) -> Bool {
+  (grain.place.x.abs() - grain.place.y.abs()).abs() < 0.1
+}
+
+test "seeds collect on the still lines, and few spill, whatever the frame rate" {
+  var herd = Herd(), dice = Dice(7)
+  herd.scatter(:poppy, 500, edit dice)
+  expect herd.grains.count(is_near_a_diagonal) < 150
+  shake(edit herd, sounding(:bun, 1.0), 10, edit dice, frame_rate: each(20, 60, 144))
+  expect herd.grains.count(grain => is_on_gong(grain) and is_near_a_diagonal(grain)) > 400
+  expect herd.tally().spilled > 0
+}
+
+test "a gentle shaking stirs poppy seeds, and leaves salt and peppercorns where they lie" {
+  var herd = Herd(), dice = Dice(7)
+  for kind in Kind.all { herd.scatter(kind, 50, edit dice) }
+  before = copy herd.grains
+  shake(edit herd, sounding(:bun, 0.15), 1, edit dice)
+  expect herd.grains[50..] == before[50..]
+  expect herd.grains[..50].count(grain => not before.has(grain)) > 20
+}
+
+test "every grain comes to rest once the shaking stops, and the spilled ones stay near" {
+  var herd = Herd(), dice = Dice(7)
+  for kind in Kind.all { herd.pour(kind, 90, Point { y: 0.95 }, 0.04, edit dice) }
+  shake(edit herd, sounding(:bun, 1.0), 2, edit dice)
+  shake(edit herd, Shaking {}, 1, edit dice)
+  at_rest = copy herd.grains
+  shake(edit herd, Shaking {}, 1, edit dice)
+  expect herd.grains == at_rest and herd.tally().spilled > 10
+  expect herd.grains.all(grain => grain.height() == 0.0 and grain.place.length() < 1.25)
+}
+
+test "pouring stops when the jar is empty, and what misses the gong is spilled" {
+  var herd = Herd(), dice = Dice(7)
+  herd.pour(:pepper, 60, Point {}, 0.1, edit dice)
+  herd.pour(:pepper, 60, Point { x: 1.15 }, 0.1, edit dice)
+  expect herd.tally() == Tally { on_gong: 60, spilled: 30, poured: 90 }
+  expect herd.left_in_jar(:pepper) == 0 and herd.left_in_jar(:salt) == 6000
+  herd.sweep_up(edit dice)
+  expect herd.tally() == Tally { on_gong: 90, spilled: 0, poured: 90 }
+  expect herd.left_in_jar(:pepper) == 0
+}
