@@ -10,6 +10,8 @@ pub fn Dice.new(seed: u32) -> Dice { Dice { state: seed | 1 } }
 
 // From 0 up to 1.
 pub fn Dice.fraction(edit self) -> F64 {
+  claim 0.0 <= result <= 1.0
+
   @state = @state ^ (@state <<% 13)
   @state = @state ^ (@state >> 17)
   @state = @state ^ (@state <<% 5)

@@ -7,7 +7,7 @@ import ./herd { Herd }
 import ./shape { Atlas }
 
 // The bow starts where it draws one of the prettiest figures.
-const first_notch = 4
+const first_notch = 5
 
 pub var plate = Gong(Atlas())
 pub var grains = Herd()

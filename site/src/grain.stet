@@ -4,23 +4,30 @@ import ./dice { Dice }
 import ./point { Point }
 import ./shaking { Shaking }
 
-// A grain hops when the shaking passes its `threshold`. On metal that shakes at level 1, the hop is
+// Shaking beyond `grip` moves any grain of the kind. On metal that shakes at level 1, a hop is
 // about `stride` long and lasts about `airtime` seconds. A full jar holds `jar` grains.
-pub table Kind | title: Str    | threshold: F64 | stride: F64 | airtime: F64 | jar: Size {
-  poppy        | "Poppy seeds" | 0.07           | 0.034       | 0.09         | 9000
-  salt         | "Salt"        | 0.17           | 0.026       | 0.09         | 6000
-  pepper       | "Peppercorns" | 0.3            | 0.06        | 0.2          | 90
+pub table Kind | title: Str    | grip: F64 | stride: F64 | airtime: F64 | jar: Size {
+  poppy        | "Poppy seeds" | 0.1       | 0.036       | 0.09         | 9000
+  salt         | "Salt"        | 0.2       | 0.028       | 0.09         | 6000
+  pepper       | "Peppercorns" | 0.34      | 0.06        | 0.2          | 90
 }
 
-// Even the feeblest hop goes this part of a stride, so that grains land all across a still line
-// and don't queue along its edge.
-const shortest_hop = 0.3
+// The loosest grain has this part of its kind's grip. If they were all alike, they'd queue along
+// the edges of a still line and leave its middle bare.
+const loosest = 0.35
+
+// Even the feeblest hop goes this part of a stride.
+const shortest_hop = 0.35
 
 // The tilt of the metal throws a grain toward the quiet by this part of a hop, at the most.
 const lean = 0.62
 
 // Where the shaking has this slope, a grain leans half as much as it can.
 const gentle_slope = 1.0
+
+// The edge flaps like a lip, and throws back most of the grains that come this close to it.
+const lip_width = 0.06
+const lip_lean = 0.55
 
 // A grain that falls off rolls for this long, at up to this speed.
 const rolling_seconds = 0.35
@@ -30,6 +37,8 @@ pub type Stage = resting | hopping | spilled
 
 pub type Grain {
   pub readonly kind: Kind,
+  // The grain hops when the shaking beneath it is stronger than this.
+  pub readonly threshold: F64,
   pub readonly place: Point,
   pub readonly stage: Stage,
   velocity: Point = Point {},
@@ -38,9 +47,11 @@ pub type Grain {
 }
   // A grain counts as spilled exactly when it's off the metal.
   claim (@stage == :spilled) == not @place.is_on_gong()
+  claim 0.03 <= @threshold <= @kind.grip
 
-pub fn Grain.new(kind: Kind, place: Point) -> Grain {
-  Grain { kind, place, stage: if place.is_on_gong() { :resting } else { :spilled } }
+pub fn Grain.new(kind: Kind, place: Point, edit dice: Dice) -> Grain {
+  threshold = kind.grip * (1.0 - (1.0 - loosest) * dice.fraction())
+  Grain { kind, threshold, place, stage: if place.is_on_gong() { :resting } else { :spilled } }
 }
 
 // How high it is, in the gong's radii.
@@ -52,20 +63,16 @@ pub fn Grain.height(self) -> F64 {
 pub fn Grain.advance(edit self, seconds: F64, shaking: Shaking, edit dice: Dice) {
   // A grain hops when, and only when, the shaking beneath it is strong enough.
   claim if old @stage == :resting {
-    if shaking.at(old @place) > @kind.threshold {
-      @stage == :hopping
-    } else {
-      identical(self, old self)
-    }
+    if shaking.at(old @place) > @threshold { @stage == :hopping } else { identical(self, old self) }
   }
 
   claim if old @stage == :spilled { @stage == :spilled }
-  claim @kind == old @kind
+  claim @kind == old @kind and @threshold == old @threshold
 
   match @stage {
     :resting => {
       strength = shaking.at(@place)
-      if strength > @kind.threshold { @take_off(strength, shaking.downhill(@place), edit dice) }
+      if strength > @threshold { @take_off(strength, shaking.downhill(@place), edit dice) }
     }
     :hopping => @fly(seconds, edit dice)
     :spilled => @roll(seconds)
@@ -75,7 +82,9 @@ pub fn Grain.advance(edit self, seconds: F64, shaking: Shaking, edit dice: Dice)
 fn Grain.take_off(edit self, strength: F64, downhill: Point, edit dice: Dice) {
   require @stage == :resting
 
-  direction = downhill * (lean / (downhill.length() + gentle_slope)) + dice.in_disc(1.0)
+  toward_quiet = downhill * (lean / (downhill.length() + gentle_slope))
+  on_lip = max(0.0, @place.length() - (1.0 - lip_width)) / lip_width
+  direction = toward_quiet - @place * (lip_lean * on_lip) + dice.in_disc(1.0)
   vigor = min(strength, 1.0)
   @stage = :hopping
   @seconds_aloft = @kind.airtime * (0.5 + 0.5 * vigor) * dice.between(0.6, 1.4)

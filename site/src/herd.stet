@@ -38,7 +38,8 @@ pub fn Herd.pour(edit self, kind: Kind, wanted: Size, middle: Point, spread: F64
   claim @poured == old @poured + max(0, min(wanted, old @left_in_jar(kind)))
 
   for _ in 0..min(wanted, @left_in_jar(kind)) {
-    @grains.push(Grain(kind, middle + dice.in_disc(spread)))
+    place = middle + dice.in_disc(spread)
+    @grains.push(Grain(kind, place, edit dice))
     @poured += 1
   }
 }
@@ -51,7 +52,10 @@ pub fn Herd.scatter(edit self, kind: Kind, wanted: Size, edit dice: Dice) {
 pub fn Herd.sweep_up(edit self, edit dice: Dice) {
   claim @poured == old @poured
 
-  for edit grain in @grains { grain = Grain(grain.kind, dice.in_disc(scatter_radius)) }
+  for edit grain in @grains {
+    place = dice.in_disc(scatter_radius)
+    grain = Grain(grain.kind, place, edit dice)
+  }
 }
 
 pub fn Herd.advance(edit self, seconds: F64, shaking: Shaking, edit dice: Dice) {
@@ -60,7 +64,7 @@ pub fn Herd.advance(edit self, seconds: F64, shaking: Shaking, edit dice: Dice) 
   // A resting grain hops when the shaking beneath it is strong enough, and otherwise stays put.
   claim every i, before in old @grains {
     if before.stage == :resting {
-      if shaking.at(before.place) > before.kind.threshold {
+      if shaking.at(before.place) > before.threshold {
         @grains[i].stage == :hopping
       } else {
         identical(@grains[i], before)

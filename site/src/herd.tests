@@ -21,16 +21,16 @@ test "seeds collect on the still lines, and few spill, whatever the frame rate" 
   expect herd.grains.count(is_near_a_diagonal) < 150
   shake(edit herd, sounding(:bun, 1.0), 10, edit dice, frame_rate: each(20, 60, 144))
   expect herd.grains.count(grain => is_on_gong(grain) and is_near_a_diagonal(grain)) > 400
-  expect herd.tally().spilled > 0
+  expect 0 < herd.tally().spilled < 25
 }
 
 test "a gentle shaking stirs poppy seeds, and leaves salt and peppercorns where they lie" {
   var herd = Herd(), dice = Dice(7)
   for kind in Kind.all { herd.scatter(kind, 50, edit dice) }
   before = copy herd.grains
-  shake(edit herd, sounding(:bun, 0.15), 1, edit dice)
+  shake(edit herd, sounding(:bun, 0.069), 1, edit dice)
   expect herd.grains[50..] == before[50..]
-  expect herd.grains[..50].count(grain => not before.has(grain)) > 20
+  expect herd.grains[..50].count(grain => not before.has(grain)) > 5
 }
 
 test "every grain comes to rest once the shaking stops, and the spilled ones stay near" {
