@@ -44,7 +44,8 @@ h1 { margin: 0; color: var(--brass); font-size: 2.3rem; font-weight: 500; line-h
 h1 small { color: inherit; font-size: 0.6em; font-style: italic; white-space: nowrap }
 
 .stage { grid-area: stage; display: grid; place-content: center stretch; justify-items: center }
-.stage canvas { width: min(100%, 100dvh - 6.5rem); aspect-ratio: 1 }
+.stage canvas { width: min(100%, 100dvh - 5rem); aspect-ratio: 1; touch-action: none; cursor: pointer }
+.caption { min-height: 1.5em; margin: 0; font: italic 1.15rem var(--font-heading); text-align: center }
 
 .controls { grid-area: controls; display: grid; gap: 1rem; align-content: start }
 

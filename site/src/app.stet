@@ -1,3 +1,4 @@
+import widgets/toasts
 import ./dinner
 import ./stage { Stage }
 
@@ -7,8 +8,9 @@ view Page() {
       <h1>"Stampede " <small>"on the"</small> " Gong"</h1>
       <p>"Rub the edge, and the seeds race for the lines that stay still."</p>
     </header>
-    <div class="stage"><Stage/></div>
+    <Stage/>
     <div class="controls"><Tally/></div>
+    <toasts.ToastList/>
   </main>
 }
 

@@ -56,6 +56,12 @@ pub fn contacts(atlas: Atlas, notch: Notch, fingers: [Point]) -> List<Contact> {
   })
 }
 
+// The pattern that a bow would lock on to, or none if the fingers choke them all.
+pub fn favorite(atlas: Atlas, notch: Notch, fingers: [Point]) -> Pattern? {
+  shares = rubbing.shares(contacts(atlas, notch, fingers))
+  Pattern.all.filter(pattern => shares[Int(pattern)] > 0).max_by(pattern => shares[Int(pattern)])
+}
+
 // The level at which the bow would hold each pattern.
 fn Gong.driven_levels(self, rub: Rub, fingers: [Point]) -> List<F64> {
   shares = rubbing.shares(contacts(@atlas, rub.notch, fingers))

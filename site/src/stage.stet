@@ -2,8 +2,13 @@
 import browser
 import ./dinner
 import ./framing
+import ./gestures
+import ./hands
+import ./paint/bow
 import ./paint/brass
+import ./paint/fingers
 import ./paint/seeds
+import ./words
 
 // A hidden tab gets no frames, so a long gap counts as a short one.
 const longest_frame_ms = 50.0
@@ -12,17 +17,34 @@ const longest_frame_ms = 50.0
 const most_pixels = 1600
 
 pub view Stage() {
-  <canvas id="gong" role="img" aria-label="The gong" on.mount={await animate(element)}></canvas>
+  <div class="stage">
+    <canvas
+      id="gong"
+      role="img"
+      aria-label="The gong"
+      on.mount={await animate(element)}
+      on.pointerdown={gestures.press(event)}
+      on.pointermove={gestures.drag(event)}
+      on.pointerup={gestures.release(event)}
+      on.pointercancel={gestures.cancel(event)}
+    ></canvas>
+    <p class="caption" role="status">
+      {words.status(dinner.is_rubbing, dinner.notch, dinner.hand.fingers.size, dinner.favorite)}
+    </p>
+  </div>
 }
 
 fn animate(canvas: HTMLCanvasElement) {
   pen = canvas.get_context("2d") else return
   var backdrop = brass.picture(1)
+  var pose = bow.Pose { bearing: hands.bearing_of(dinner.notch) }
   var last_frame = await Window.next_frame()
   loop {
     now = await Window.next_frame()
-    dinner.advance(min(now - last_frame, longest_frame_ms) / 1000.0)
+    seconds = min(now - last_frame, longest_frame_ms) / 1000.0
     last_frame = now
+    dinner.advance(seconds)
+    pose.follow(hands.bearing_of(dinner.notch), dinner.is_rubbing, seconds)
 
     side = (F64(canvas.client_width) * window.device_pixel_ratio).to_int_clamped(1, most_pixels)
     if side != backdrop.width {
@@ -31,11 +53,11 @@ fn animate(canvas: HTMLCanvasElement) {
       backdrop = brass.picture(side)
     }
 
-    paint(pen, backdrop)
+    paint(pen, backdrop, pose)
   }
 }
 
-fn paint(pen: CanvasRenderingContext2D, backdrop: OffscreenCanvas) {
+fn paint(pen: CanvasRenderingContext2D, backdrop: OffscreenCanvas, pose: bow.Pose) {
   side = backdrop.width
   pen.reset_transform()
   pen.clear_rect(0, 0, side, side)
@@ -43,4 +65,6 @@ fn paint(pen: CanvasRenderingContext2D, backdrop: OffscreenCanvas) {
   scale = framing.scale(side)
   pen.set_transform(scale, 0, 0, scale, F64(side) / 2.0, F64(side) / 2.0)
   seeds.paint(pen, dinner.grains.grains)
+  fingers.paint(pen, dinner.hand.places())
+  bow.paint(pen, pose)
 }

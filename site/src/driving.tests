@@ -1,0 +1,40 @@
+// Steps that the page tests share. Places are in the gong's radii, from its middle.
+import test_tabs { BrowserTab, TestColor, css, open_blank_tab }
+
+pub const canvas = "#gong"
+
+// Few frames make the tests quick. Each still counts for all of its time.
+pub fn open_gong() -> BrowserTab {
+  tab = open_blank_tab()
+  tab.set_frame_rate(20)
+  tab.visit("/")
+  tab
+}
+
+pub fn pixel_at(tab: BrowserTab, x: F64, y: F64) -> (F64, F64) {
+  side = tab.bounding_box(css(canvas)).width
+  ((x / 1.22 + 1.0) * side / 2.0, (y / 1.22 + 1.0) * side / 2.0)
+}
+
+pub fn point(tab: BrowserTab, x: F64, y: F64) {
+  (left, top) = pixel_at(tab, x, y)
+  tab.point_at(css(canvas), left, top)
+}
+
+pub fn tap(tab: BrowserTab, x: F64, y: F64) {
+  point(tab, x, y)
+  tab.pointer_down()
+  tab.pointer_up()
+}
+
+pub fn color(tab: BrowserTab, x: F64, y: F64) -> TestColor {
+  (left, top) = pixel_at(tab, x, y)
+  tab.color_at(css(canvas), left, top)
+}
+
+pub fn status(tab: BrowserTab) -> Text { tab.texts(css(".caption")).join("") }
+
+// The grains on the gong, those spilled and those poured.
+pub fn tally(tab: BrowserTab) -> List<Int> {
+  tab.texts(css(".tally dd")).filter_map(figure => figure.replace(",", "").to_int())
+}

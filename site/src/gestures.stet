@@ -1,0 +1,77 @@
+// What pressing and dragging on the canvas do. Each pointer has its own hold, so on a touch screen
+// one hand can work the bow while the other moves fingers.
+import ./dinner
+import ./framing
+import ./hands { Notch }
+import ./point { Point }
+
+// A press this far from the middle, or further, is on the rim.
+const rim_start = 0.93
+
+// A press that wanders less than this is a tap.
+const tap_slop = 0.025
+
+// The bow keeps its notch until the pointer is this far round from it, which is a little over half
+// way to the next. A hand that scrubs to and fro then doesn't flick between two figures.
+const notch_stickiness = 0.19
+
+// Nearer the middle than this, the pointer's bearing says little about where the bow should go.
+const hub_radius = 0.25
+
+type Held = bow | finger(id: Int)
+
+// A tap lifts the bow or a finger, but not if that same press has just put it down.
+data Hold { held: Held, start: Point, lifts_on_release: Bool }
+
+var holds = Map<Int, Hold>()
+
+fn place_of(event: PointerEvent) -> Point { framing.place_at(event.x, event.y, event.width) }
+
+pub fn press(event: PointerEvent) {
+  if event.button != 0 { return }
+  if take_hold(place_of(event)) is some(hold) { @holds[event.id] = hold }
+}
+
+fn take_hold(start: Point) -> Hold? {
+  if dinner.hand.finger_at(start) is some(finger) {
+    return Hold { held: :finger(finger.id), start, lifts_on_release: true }
+  }
+
+  if start.length() > framing.reach { return none }
+  if start.length() >= rim_start {
+    notch = hands.nearest_notch(start)
+    lifts_on_release = dinner.is_rubbing and dinner.notch == notch
+    dinner.rub_at(notch)
+    return Hold { held: :bow, start, lifts_on_release }
+  }
+
+  Hold { held: :finger(try dinner.rest_finger(start)), start, lifts_on_release: false }
+}
+
+pub fn drag(event: PointerEvent) {
+  place = place_of(event)
+  hold = copy @holds.get(event.id) else return
+  if hold.lifts_on_release and place.distance_to(hold.start) < tap_slop { return }
+  @holds[event.id] = Hold { ..hold, lifts_on_release: false }
+  match hold.held {
+    :bow => if has_left(dinner.notch, place) { dinner.rub_at(hands.nearest_notch(place)) }
+    :finger(id) => dinner.slide_finger(id, place)
+  }
+}
+
+fn has_left(notch: Notch, place: Point) -> Bool {
+  place.length() > hub_radius
+    and (place / place.length()).distance_to(hands.spot_of(notch)) > notch_stickiness
+}
+
+pub fn release(event: PointerEvent) {
+  hold = @holds.swap_remove(event.id) else return
+  if not hold.lifts_on_release { return }
+  match hold.held {
+    :bow => dinner.lift_bow()
+    :finger(id) => dinner.lift_finger(id)
+  }
+}
+
+// A gesture that's interrupted leaves things as they are.
+pub fn cancel(event: PointerEvent) { _ = @holds.swap_remove(event.id) }

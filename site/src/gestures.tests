@@ -1,0 +1,79 @@
+import test_tabs { css, wait }
+import ./driving { canvas, color, open_gong, pixel_at, point, status, tap }
+
+with test_tabs
+
+test "a press on the rim moves the bow there, and a second lifts it" {
+  tab = open_gong()
+  expect status(tab) == "Rubbing at half past 2: Star anise, 564 Hz"
+  tap(tab, 1.0, 0.0)
+  expect status(tab) == "Rubbing at 3 o’clock: Hot cross bun, 111 Hz"
+  tap(tab, 1.05, 0.0)
+  expect status(tab) == "The bow is lifted. Press the rim to rub it."
+  tap(tab, 1.0, 0.0)
+  expect status(tab).starts_with("Rubbing at 3 o’clock")
+}
+
+test "scrubbing keeps the bow in its notch, and a longer drag takes it round" {
+  tab = open_gong()
+  tap(tab, 1.0, 0.0)
+  tab.pointer_down()
+  for y in [0.16, -0.16, 0.0] {
+    point(tab, 1.0, y)
+    expect status(tab).starts_with("Rubbing at 3 o’clock")
+  }
+
+  point(tab, -0.05, 0.0)
+  expect status(tab).starts_with("Rubbing at 3 o’clock")
+  point(tab, 0.0, 0.8)
+  tab.pointer_up()
+  point(tab, -1.0, 0.0)
+  expect status(tab).starts_with("Rubbing at 6 o’clock")
+}
+
+test "a finger spares the bun on its still line, and kills it elsewhere" {
+  tab = open_gong()
+  tap(tab, 1.0, 0.0)
+  tap(tab, 0.4, 0.4)
+  expect status(tab) == "Rubbing at 3 o’clock with 1 finger down: Hot cross bun, 111 Hz"
+  tab.pointer_down()
+  point(tab, 0.0, -0.7)
+  tab.pointer_up()
+  expect status(tab).contains("1 finger down") and not status(tab).contains("bun")
+  wait(100ms)
+  expect color(tab, 0.0, -0.7).b > 230
+  tap(tab, 0.0, -0.7)
+  expect status(tab) == "Rubbing at 3 o’clock: Hot cross bun, 111 Hz"
+}
+
+test "a finger that's dragged off the gong is lifted, and doesn't come back" {
+  tab = open_gong()
+  point(tab, 0.3, 0.0)
+  tab.pointer_down()
+  expect status(tab).contains("1 finger")
+  point(tab, 1.15, 0.3)
+  point(tab, 0.3, 0.0)
+  tab.pointer_up()
+  expect status(tab) == "Rubbing at half past 2: Star anise, 564 Hz"
+}
+
+test "five fingers choke the gong, and a sixth is refused" {
+  tab = open_gong()
+  for i in 0..5 { tap(tab, -0.7 + 0.3 * F64(i), 0.35) }
+  expect status(tab) == "The fingers choke every pattern at half past 2. Move one, or lift it."
+  tap(tab, 0.0, -0.5)
+  expect tab.is_visible("That hand has only five fingers. Tap one to lift it.")
+}
+
+test "two touches work at once, and an interruption lifts neither" {
+  tab = open_gong()
+  tap(tab, 0.4, 0.4)
+  (rim_x, rim_y) = pixel_at(tab, 0.0, 1.0)
+  (face_x, face_y) = pixel_at(tab, 0.4, 0.4)
+  (to_x, to_y) = pixel_at(tab, 1.0, 0.0)
+  tab.finger_down(css(canvas), rim_x, rim_y, finger: 1)
+  tab.finger_down(css(canvas), face_x, face_y, finger: 2)
+  tab.finger_move(css(canvas), to_x, to_y, finger: 1)
+  tab.cancel_touch()
+  expect status(tab) == "Rubbing at 3 o’clock with 1 finger down: Hot cross bun, 111 Hz"
+}
