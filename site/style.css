@@ -49,6 +49,36 @@ h1 small { color: inherit; font-size: 0.6em; font-style: italic; white-space: no
 
 .controls { grid-area: controls; display: grid; gap: 1rem; align-content: start }
 
+section { display: grid; gap: 0.6rem; padding-top: 0.75rem; border-top: 1px solid var(--hairline) }
+h2 { margin: 0; color: var(--brass); font-size: 1.15rem; font-weight: 500 }
+.advice { margin: 0; color: var(--faded); font-size: 0.85rem }
+.pair { display: grid; grid-template-columns: 1fr 1fr; gap: 0.5rem }
+.spread { display: flex; justify-content: space-between; align-items: baseline }
+
+button { border: 1px solid var(--hairline); color: var(--cream); background: var(--well); box-shadow: none }
+button:hover:enabled { border-color: var(--brass) }
+button[aria-pressed="true"] { border-color: var(--brass); background: rgb(233 194 115 / 0.18) }
+
+.tools [role="group"] { display: grid; grid-template-columns: repeat(5, minmax(0, 1fr)); gap: 0.3rem }
+.tools button { flex-direction: column; gap: 0.3rem; height: auto; padding: 0.55rem 0 0.4rem; font-size: 0.75rem }
+.tools svg, .heap { width: 1.5rem; height: 1.5rem }
+.tools .advice { min-height: 2lh }
+
+/* A little brass dish of each kind of grain. */
+.heap {
+  border-radius: 50%;
+  background:
+    radial-gradient(var(--grain) 45%, transparent 55%) 50% 50% / var(--size) var(--size),
+    #b9863a;
+  box-shadow: inset 0 0 0 2px #d9ae5c;
+}
+.heap-poppy { --grain: #151a2b; --size: 3px }
+.heap-salt { --grain: white; --size: 3px }
+.heap-pepper { --grain: #2b1710; --size: 7px }
+
 .tally { display: flex; justify-content: space-between; margin: 0 }
 .tally dt { color: var(--faded); font-size: 0.8rem }
 .tally dd { margin: 0; font: 1.45rem var(--font-heading); font-variant-numeric: lining-nums tabular-nums }
+.tally div + div dd::before { margin-right: 0.4rem; color: var(--faded); content: "+" }
+.tally div:last-child dd::before { content: "=" }
+.tally div + div { text-align: right }

@@ -1,5 +1,5 @@
 import widgets/toasts
-import ./dinner
+import ./controls { Controls }
 import ./stage { Stage }
 
 view Page() {
@@ -9,15 +9,7 @@ view Page() {
       <p>"Rub the edge, and the seeds race for the lines that stay still."</p>
     </header>
     <Stage/>
-    <div class="controls"><Tally/></div>
+    <Controls/>
     <toasts.ToastList/>
   </main>
-}
-
-view Tally() {
-  <dl class="tally">
-    <div><dt>"On the gong"</dt><dd>{dinner.tally.on_gong.with_commas()}</dd></div>
-    <div><dt>"Spilled"</dt><dd>{dinner.tally.spilled.with_commas()}</dd></div>
-    <div><dt>"Poured"</dt><dd>{dinner.tally.poured.with_commas()}</dd></div>
-  </dl>
 }

@@ -2,6 +2,7 @@
 // one hand can work the bow while the other moves fingers.
 import ./dinner
 import ./framing
+import ./grain { Kind }
 import ./hands { Notch }
 import ./point { Point }
 
@@ -18,7 +19,11 @@ const notch_stickiness = 0.19
 // Nearer the middle than this, the pointer's bearing says little about where the bow should go.
 const hub_radius = 0.25
 
-type Held = bow | finger(id: Int)
+// A jar can be carried over the cloth, but not out of the picture.
+const pouring_reach = 1.15
+const time_between_pinches = 50ms
+
+type Held = bow | finger(id: Int) | jar(kind: Kind, place: Point)
 
 // A tap lifts the bow or a finger, but not if that same press has just put it down.
 data Hold { held: Held, start: Point, lifts_on_release: Bool }
@@ -33,7 +38,7 @@ pub fn press(event: PointerEvent) {
 }
 
 fn take_hold(start: Point) -> Hold? {
-  if dinner.hand.finger_at(start) is some(finger) {
+  if dinner.tool == :finger and dinner.hand.finger_at(start) is some(finger) {
     return Hold { held: :finger(finger.id), start, lifts_on_release: true }
   }
 
@@ -45,7 +50,39 @@ fn take_hold(start: Point) -> Hold? {
     return Hold { held: :bow, start, lifts_on_release }
   }
 
-  Hold { held: :finger(try dinner.rest_finger(start)), start, lifts_on_release: false }
+  Hold { held: try use_tool(start), start, lifts_on_release: false }
+}
+
+// Returns what the pointer goes on holding afterward.
+fn use_tool(place: Point) -> Held? {
+  if dinner.tool.pours is some(kind) {
+    return if dinner.pour_pinch(kind, place) { Held.jar(kind, place) } else { none }
+  }
+
+  if dinner.tool == :finger { return Held.finger(try dinner.rest_finger(place)) }
+  dinner.strike(place)
+  none
+}
+
+task keep_pouring {
+  run while @holds.any((_, hold) => hold.held is :jar(..))
+
+  loop {
+    await sleep(time_between_pinches)
+    for id, hold in copy @holds {
+      if hold.held is :jar(kind, place) and not dinner.pour_pinch(kind, place) {
+        _ = @holds.swap_remove(id)
+      }
+    }
+  }
+}
+
+// A button that's let go in another window may never be reported.
+task let_go_on_blur {
+  loop {
+    await Window.wait_for(["blur"])
+    @holds.clear()
+  }
 }
 
 pub fn drag(event: PointerEvent) {
@@ -56,6 +93,7 @@ pub fn drag(event: PointerEvent) {
   match hold.held {
     :bow => if has_left(dinner.notch, place) { dinner.rub_at(hands.nearest_notch(place)) }
     :finger(id) => dinner.slide_finger(id, place)
+    :jar(kind, _) => @holds[event.id].held = :jar(kind, place.kept_within(pouring_reach))
   }
 }
 
@@ -70,6 +108,7 @@ pub fn release(event: PointerEvent) {
   match hold.held {
     :bow => dinner.lift_bow()
     :finger(id) => dinner.lift_finger(id)
+    :jar(..) => {}
   }
 }
 

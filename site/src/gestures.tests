@@ -9,6 +9,7 @@ test "a press on the rim moves the bow there, and a second lifts it" {
   tap(tab, 1.0, 0.0)
   expect status(tab) == "Rubbing at 3 o’clock: Hot cross bun, 111 Hz"
   tap(tab, 1.05, 0.0)
+  wait(6s)
   expect status(tab) == "The bow is lifted. Press the rim to rub it."
   tap(tab, 1.0, 0.0)
   expect status(tab).starts_with("Rubbing at 3 o’clock")

@@ -7,6 +7,7 @@ import ./hands
 import ./paint/bow
 import ./paint/brass
 import ./paint/fingers
+import ./paint/ripples
 import ./paint/seeds
 import ./words
 
@@ -29,7 +30,11 @@ pub view Stage() {
       on.pointercancel={gestures.cancel(event)}
     ></canvas>
     <p class="caption" role="status">
-      {words.status(dinner.is_rubbing, dinner.notch, dinner.hand.fingers.size, dinner.favorite)}
+      if dinner.is_rubbing {
+        {words.rubbing(dinner.notch, dinner.hand.fingers.size, dinner.favorite)}
+      } else {
+        {words.lifted(dinner.is_ringing)}
+      }
     </p>
   </div>
 }
@@ -64,6 +69,7 @@ fn paint(pen: CanvasRenderingContext2D, backdrop: OffscreenCanvas, pose: bow.Pos
   pen.draw_image(backdrop, 0, 0)
   scale = framing.scale(side)
   pen.set_transform(scale, 0, 0, scale, F64(side) / 2.0, F64(side) / 2.0)
+  ripples.paint(pen, dinner.blows)
   seeds.paint(pen, dinner.grains.grains)
   fingers.paint(pen, dinner.hand.places())
   bow.paint(pen, pose)

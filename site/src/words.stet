@@ -2,16 +2,16 @@
 import ./hands { Notch }
 import ./patterns { Pattern }
 
-// `favorite` is the pattern that the bow drives, or would if it were down.
-pub fn status(is_rubbing: Bool, notch: Notch, finger_count: Int, favorite: Pattern?) -> Text {
-  if not is_rubbing { return "The bow is lifted. Press the rim to rub it." }
+// `favorite` is the pattern that the bow drives, if the fingers spare any.
+pub fn rubbing(notch: Notch, finger_count: Int, favorite: Pattern?) -> Text {
   place = hands.clock_time(notch)
   pattern = favorite else return "The fingers choke every pattern at {place}. Move one, or lift it."
-  fingers = if finger_count == 0 {
-    ""
-  } else {
-    " with {finger_count.with_noun("finger", "fingers")} down"
-  }
+  fingers = finger_count.with_noun("finger", "fingers")
+  how = if finger_count == 0 { "" } else { " with {fingers} down" }
+  "Rubbing at {place}{how}: {pattern.title}, {pattern.pitch().to_fixed(0)} Hz"
+}
 
-  "Rubbing at {place}{fingers}: {pattern.title}, {pattern.pitch().to_fixed(0)} Hz"
+pub table lifted(is_ringing: Bool) -> Str {
+  true  => "The gong rings on by itself, and its high notes fade first."
+  false => "The bow is lifted. Press the rim to rub it."
 }
