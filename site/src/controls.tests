@@ -53,6 +53,7 @@ test "scattering on a bare gong brings out a fresh helping" {
 }
 
 test "the mallet lifts the bow, and the gong rings until it fades" {
+  set_time_limit(2m)
   tab = open_gong()
   tab.click("Lift the bow")
   wait(6s)

@@ -10,6 +10,7 @@ import ./shape { Atlas }
 const swell_rate = 7.0
 const bow_damping = 7.0
 const finger_damping = 30.0
+const jolt_fading = 3.0
 
 const mallet_force = 0.55
 
@@ -19,7 +20,7 @@ const faintest = 0.004
 // The bow at work. Its pressure is from 0 to 1.
 pub data Rub { notch: Notch, pressure: F64 }
 
-pub type Gong { pub readonly atlas: Atlas, levels: List<F64> }
+pub type Gong { pub readonly atlas: Atlas, levels: List<F64>, jolt: F64 = 0.0 }
 
 pub fn Gong.new(atlas: Atlas) -> Gong { Gong { atlas, levels: List.filled(Pattern.all.size, 0.0) } }
 
@@ -34,6 +35,7 @@ pub fn Gong.shaking(self) -> Shaking {
   sounding = Pattern.all.filter(pattern => @level(pattern) > 0.0)
   Shaking {
     voices: sounding.map(pattern => Voice { shape: @atlas.shape(pattern), level: @level(pattern) }),
+    jolt: @jolt,
   }
 }
 
@@ -74,12 +76,13 @@ fn fading_rate(pattern: Pattern) -> F64 { 0.25 + 0.09 * pattern.wave_number }
 pub fn Gong.ring(edit self, seconds: F64, rub: Rub?, fingers: [Point]) {
   targets = rub.map(bow => @driven_levels(bow, fingers)) else List.filled(@levels.size, 0.0)
   damping = if rub is none { 0.0 } else { bow_damping }
+  @jolt *= (-jolt_fading * seconds).exp()
   for i, pattern in Pattern.all {
     touched = motion(@atlas, pattern, fingers)
     falling_rate = fading_rate(pattern) + damping + finger_damping * touched * touched
     rate = if @levels[i] < targets[i] { swell_rate } else { falling_rate }
     level = targets[i] + (@levels[i] - targets[i]) * (-rate * seconds).exp()
-    @levels[i] = if targets[i] == 0.0 and level < faintest { 0.0 } else { level }
+    @set_level(i, if targets[i] == 0.0 and level < faintest { 0.0 } else { level })
   }
 }
 
@@ -88,6 +91,12 @@ pub fn Gong.strike(edit self, place: Point) {
   if not place.is_on_gong() { return }
   for i, pattern in Pattern.all {
     struck = motion(@atlas, pattern, [place])
-    @levels[i] = min(@levels[i].hypot(mallet_force * struck * struck), 1.0)
+    @set_level(i, min(@levels[i].hypot(mallet_force * struck * struck), 1.0))
   }
+}
+
+// Every rise in a level adds to the jolt.
+fn Gong.set_level(edit self, index: Int, level: F64) {
+  @jolt = min(@jolt + 2.0 * max(level - @levels[index], 0.0), 1.0)
+  @levels[index] = level
 }

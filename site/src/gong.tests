@@ -73,3 +73,11 @@ test "downhill leads toward a still line" {
   way = shaking.downhill(Point { x: 0.4, y: -0.6 })
   expect way.x > 0.0 and way.y > 0.0
 }
+
+test "a new note jolts the gong, and a steady one doesn't" {
+  var gong = Gong(Atlas())
+  gong.ring(0.1, Rub { notch: 0, pressure: 1.0 }, [])
+  expect gong.shaking().jolt > 0.9
+  ring_for(edit gong, 2, Rub { notch: 0, pressure: 1.0 }, [])
+  expect gong.shaking().jolt < 0.01
+}

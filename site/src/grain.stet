@@ -25,9 +25,12 @@ const lean = 0.62
 // Where the shaking has this slope, a grain leans half as much as it can.
 const gentle_slope = 1.0
 
-// The edge flaps like a lip, and throws back most of the grains that come this close to it.
-const lip_width = 0.06
-const lip_lean = 0.55
+// At the height of a jolt, the random part of a hop is this much wider. That breaks up the heaps of
+// the last figure, so that there are grains for every line of the next.
+const bolt = 7.0
+
+// The edge flaps like a lip, and throws back this share of the hops that would cross it.
+const thrown_back = 0.96
 
 // A grain that falls off rolls for this long, at up to this speed.
 const rolling_seconds = 0.35
@@ -72,25 +75,31 @@ pub fn Grain.advance(edit self, seconds: F64, shaking: Shaking, edit dice: Dice)
   match @stage {
     :resting => {
       strength = shaking.at(@place)
-      if strength > @threshold { @take_off(strength, shaking.downhill(@place), edit dice) }
+      if strength > @threshold { @take_off(strength, shaking, edit dice) }
     }
     :hopping => @fly(seconds, edit dice)
     :spilled => @roll(seconds)
   }
 }
 
-fn Grain.take_off(edit self, strength: F64, downhill: Point, edit dice: Dice) {
+fn Grain.take_off(edit self, strength: F64, shaking: Shaking, edit dice: Dice) {
   require @stage == :resting
 
-  toward_quiet = downhill * (lean / (downhill.length() + gentle_slope))
-  on_lip = max(0.0, @place.length() - (1.0 - lip_width)) / lip_width
-  direction = toward_quiet - @place * (lip_lean * on_lip) + dice.in_disc(1.0)
   vigor = min(strength, 1.0)
+  downhill = shaking.downhill(@place)
+  toward_quiet = downhill * (lean / (downhill.length() + gentle_slope))
+  direction = toward_quiet + dice.in_disc(1.0 + bolt * shaking.jolt)
+  aim = @place + direction * (@kind.stride * (shortest_hop + vigor))
+  landing = if dice.fraction() < thrown_back { folded_inside(aim) } else { aim }
+
   @stage = :hopping
-  @seconds_aloft = @kind.airtime * (0.5 + 0.5 * vigor) * dice.between(0.6, 1.4)
+  @seconds_aloft = @kind.airtime * (0.5 + 0.5 * vigor + shaking.jolt) * dice.between(0.6, 1.4)
   @seconds_left = @seconds_aloft
-  @velocity = direction * (@kind.stride * (shortest_hop + vigor) / @seconds_aloft)
+  @velocity = (landing - @place) / @seconds_aloft
 }
+
+// A place beyond the edge becomes one that's as far inside it.
+fn folded_inside(place: Point) -> Point { place.kept_within(2.0 - place.length()) }
 
 fn Grain.fly(edit self, seconds: F64, edit dice: Dice) {
   // A long frame ends the hop where it would have ended anyway.

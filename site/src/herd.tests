@@ -54,3 +54,18 @@ test "pouring stops when the jar is empty, and what misses the gong is spilled" 
   expect herd.tally() == Tally { on_gong: 90, spilled: 0, poured: 90 }
   expect herd.left_in_jar(:pepper) == 0
 }
+
+test "a jolt flings a heap much further than steady shaking does" {
+  var steady = Herd(), dice = Dice(7)
+  heap = Point { y: 0.5 }
+  steady.pour(:poppy, 200, heap, 0.01, edit dice)
+  var jolted = copy steady
+  shaking = sounding(:bun, 1.0)
+  for _ in 0..20 {
+    steady.advance(0.02, shaking, edit dice)
+    jolted.advance(0.02, Shaking { ..shaking, jolt: 1.0 }, edit dice)
+  }
+
+  expect steady.grains.count(grain => grain.place.distance_to(heap) > 0.2) < 5
+  expect jolted.grains.count(grain => grain.place.distance_to(heap) > 0.2) > 100
+}

@@ -8,7 +8,8 @@ const probe = 0.004
 // A pattern that's sounding, and how loudly.
 pub data Voice { shape: Frozen<Shape>, level: F64 }
 
-pub data Shaking { voices: List<Voice> = [] }
+// `jolt` is near 1 just after a pattern bursts in, and falls to 0 as the shaking steadies.
+pub data Shaking { voices: List<Voice> = [], jolt: F64 = 0.0 }
 
 // Patterns of different pitches don't cancel, so it's their energies that add up.
 pub fn Shaking.at(self, place: Point) -> F64 {
