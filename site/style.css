@@ -82,3 +82,28 @@ button[aria-pressed="true"] { border-color: var(--brass); background: rgb(233 19
 .tally div + div dd::before { margin-right: 0.4rem; color: var(--faded); content: "+" }
 .tally div:last-child dd::before { content: "=" }
 .tally div + div { text-align: right }
+
+.book { grid-area: book; align-content: start; padding-top: 0.4rem; border-top: 0 }
+.book h2 small { color: var(--faded); font: 0.85rem var(--font-sans) }
+.book ul { display: grid; grid-template-columns: repeat(4, 1fr); gap: 0.55rem 0.7rem; margin: 0; padding: 0; list-style: none }
+.book li { margin: 0 }
+
+.entry { position: relative; display: grid; gap: 0.3rem; width: 100%; padding: 0; border: 0; background: none }
+.entry svg {
+  width: 100%;
+  height: auto;
+  border-radius: 50%;
+  background: var(--well);
+  box-shadow: 0 0 0 1px var(--hairline), 0 0 14px 5px rgb(255 222 140 / var(--glow));
+  stroke: #8fa596;
+  stroke-width: 0.035;
+  stroke-linecap: round;
+  transition: box-shadow 0.15s, opacity 0.2s;
+}
+.entry.drawn svg { background: radial-gradient(at 35% 30%, #ebc574, #b07c34); stroke: #1c1a24; stroke-width: 0.05 }
+.entry:hover svg { outline: 1px solid var(--brass) }
+.entry.killed svg { opacity: 0.4 }
+.entry.killed::after { position: absolute; inset: -0.35rem -0.2rem auto auto; color: #f09a80; font-size: 1.1rem; line-height: 1; content: "×" }
+
+.bar { width: 80%; height: 3px; margin: 0 auto; border-radius: 2px; background: rgb(0 0 0 / 0.35) }
+.bar span { display: block; height: 100%; border-radius: inherit; background: var(--brass); transition: width 0.15s }

@@ -1,4 +1,6 @@
 import widgets/toasts
+import widgets/tooltips
+import ./book { Book }
 import ./controls { Controls }
 import ./stage { Stage }
 
@@ -10,6 +12,8 @@ view Page() {
     </header>
     <Stage/>
     <Controls/>
+    <Book/>
+    <tooltips.Tooltips/>
     <toasts.ToastList/>
   </main>
 }

@@ -31,6 +31,7 @@ pub var pressure = 80
 var rolls = Dice(u32(Random.below(1_000_000_000)))
 
 pub live tally = @grains.tally()
+pub live contacts = gong.contacts(@atlas, @notch, @hand.places())
 pub live favorite = gong.favorite(@atlas, @notch, @hand.places())
 pub live is_ringing = @plate.loudest() is not none
 

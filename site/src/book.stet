@@ -1,0 +1,47 @@
+// The book of figures, which also shows how each pattern is faring under the bow and the fingers.
+import ./collection
+import ./dinner
+import ./outline
+import ./patterns { Pattern }
+import ./rubbing
+
+// No pattern moves much more than this at the rim, so it makes a full bar.
+const greatest_favor = rubbing.full * 13 / 10
+
+pub view Book() {
+  <section class="book">
+    <h2 class="spread">
+      "Figures " <small>"{collection.drawn.size} of {Pattern.all.size} drawn"</small>
+    </h2>
+    <ul>
+      for pattern in Pattern.all { <li><Entry pattern={pattern}/></li> }
+    </ul>
+    <p class="advice">
+      "A bar shows how much your rub favors that pattern. The longest wins, and glows as it sounds. "
+      "A cross means that a finger has killed it."
+    </p>
+  </section>
+}
+
+view Entry(pattern: Pattern) {
+  live path = outline.svg_path(collection.outlines[Int(pattern)])
+  live contact = dinner.contacts[Int(pattern)]
+  live is_killed = @contact.under_fingers > 0 and @contact.favor() <= 0
+  live favor_percent = (100 * @contact.favor() / greatest_favor).clamp(0, 100)
+  live is_drawn = collection.drawn.has(pattern)
+
+  // This is rounded, so that the entry isn't restyled in every frame.
+  live glow = dinner.plate.level(pattern).round_to(1)
+
+  <button
+    class="plain entry"
+    class.drawn={@is_drawn}
+    class.killed={@is_killed}
+    aria-label={if @is_drawn { "{pattern.title}, drawn" } else { "{pattern.title}" }}
+    data-tip={pattern.title}
+    style.--glow={@glow}
+  >
+    <svg viewBox="-1 -1 2 2" aria-hidden="true"><path d={@path}/></svg>
+    <span class="bar"><span style.width="{@favor_percent}%"></span></span>
+  </button>
+}

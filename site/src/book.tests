@@ -1,0 +1,55 @@
+import test_tabs { BrowserTab, becomes_true, css, wait }
+import ./driving { open_gong, tap }
+
+with test_tabs
+
+fn progress(tab: BrowserTab) -> Text { tab.texts(css(".book h2 small")).join("") }
+
+fn bar(tab: BrowserTab, title: Str) -> Text? {
+  tab.attribute(css("[data-tip='{title}'] .bar span"), "style")
+}
+
+test "a figure goes in the book once the grains have drawn it, and stays there" {
+  tab = open_gong()
+  expect progress(tab) == "0 of 20 drawn"
+  expect becomes_true(4s, () => tab.is_visible("Star anise is in your book."))
+  expect progress(tab) == "1 of 20 drawn" and tab.count("Star anise, drawn") == 1
+  tab.reload()
+  wait(3s)
+  expect progress(tab) == "1 of 20 drawn"
+  expect tab.stored(:local, "figures") == `{"drawn":["anise"]}`
+}
+
+test "nothing is drawn without grains" {
+  tab = open_gong()
+  tab.click("Clear away")
+  wait(4s)
+  expect progress(tab) == "0 of 20 drawn"
+}
+
+test "the last figure completes the book, and names from another version are ignored" {
+  tab = open_gong()
+  others = Pattern.all.filter(pattern => pattern != :anise).map(pattern => pattern.name)
+  tab.store(:local, "figures", `{"drawn":["trifle","` + others.join(`","`) + `"]}`)
+  expect progress(tab) == "19 of 20 drawn"
+  expect becomes_true(4s, () => tab.is_visible("Star anise completes your book. Dinner is served!"))
+}
+
+test "the bars and the crosses follow the bow and the fingers" {
+  tab = open_gong()
+  tap(tab, 1.0, 0.0)
+
+  // At 3 o'clock the bun moves by 0.98 of a possible 1.3, and the pie has a still line.
+  expect bar(tab, "Hot cross bun") == "width: 75%;" and bar(tab, "Sliced pie") == "width: 0%;"
+  expect tab.count(css(".killed")) == 0
+  tap(tab, 0.0, -0.7)
+  expect tab.count(css(".killed[data-tip='Hot cross bun']")) == 1
+  expect bar(tab, "Hot cross bun") == "width: 0%;"
+}
+
+test "the pattern that's sounding glows by its level" {
+  tab = open_gong()
+  wait(1s)
+  expect tab.attribute(css("[data-tip='Star anise']"), "style") == "--glow: 0.8;"
+  expect tab.attribute(css("[data-tip='Doily']"), "style") == "--glow: 0;"
+}
