@@ -7,6 +7,7 @@
   --radius: 10px;
   --brass: #e9c273;
   --cream: #f4ead3;
+  --chalk: #8ff0e0;
   --faded: #b4bfae;
   --hairline: rgb(233 194 115 / 0.22);
   --well: rgb(0 0 0 / 0.22);
@@ -88,7 +89,7 @@ button[aria-pressed="true"] { border-color: var(--brass); background: rgb(233 19
 .book ul { display: grid; grid-template-columns: repeat(4, 1fr); gap: 0.55rem 0.7rem; margin: 0; padding: 0; list-style: none }
 .book li { margin: 0 }
 
-.entry { position: relative; display: grid; gap: 0.3rem; width: 100%; padding: 0; border: 0; background: none }
+button.entry { position: relative; display: grid; gap: 0.3rem; width: 100%; padding: 0; border: 0; background: none }
 .entry svg {
   width: 100%;
   height: auto;
@@ -107,3 +108,10 @@ button[aria-pressed="true"] { border-color: var(--brass); background: rgb(233 19
 
 .bar { width: 80%; height: 3px; margin: 0 auto; border-radius: 2px; background: rgb(0 0 0 / 0.35) }
 .bar span { display: block; height: 100%; border-radius: inherit; background: var(--brass); transition: width 0.15s }
+
+.entry[aria-pressed="true"] svg { outline: 2px solid var(--chalk); outline-offset: 1px; opacity: 1 }
+.advice strong { color: var(--cream); font-weight: inherit }
+.hint { display: grid; gap: 0.4rem; padding: 0.7rem; border: 1px solid rgb(143 240 224 / 0.4); border-radius: var(--radius); background: var(--well) }
+.hint h3 { margin: 0; color: var(--chalk); font-size: 1.1rem; font-weight: 500 }
+.hint p { margin: 0; font-size: 0.9rem }
+.hint .pair { grid-template-columns: auto auto }

@@ -1,9 +1,11 @@
 // The book of figures, which also shows how each pattern is faring under the bow and the fingers.
 import ./collection
 import ./dinner
+import ./hint
 import ./outline
 import ./patterns { Pattern }
 import ./rubbing
+import ./words
 
 // No pattern moves much more than this at the rim, so it makes a full bar.
 const greatest_favor = rubbing.full * 13 / 10
@@ -16,11 +18,33 @@ pub view Book() {
     <ul>
       for pattern in Pattern.all { <li><Entry pattern={pattern}/></li> }
     </ul>
-    <p class="advice">
-      "A bar shows how much your rub favors that pattern. The longest wins, and glows as it sounds. "
-      "A cross means that a finger has killed it."
-    </p>
+    <div aria-live="polite">
+      if hint.wanted is some(pattern) {
+        <Hint pattern={pattern}/>
+      } else {
+        <p class="advice">
+          "A bar shows how much your rub favors that pattern, and the longest wins. "
+          "A cross means that a finger has killed it. "
+          <strong>"Choose a figure for a hint."</strong>
+        </p>
+      }
+    </div>
   </section>
+}
+
+view Hint(pattern: Pattern) {
+  recipe = hint.recipe else return
+
+  <div class="hint">
+    <h3>{pattern.title}</h3>
+    <p>
+      if hint.is_met { "That’s the one. Watch them run." } else { {words.directions(recipe)} }
+    </p>
+    <div class="pair">
+      <button disabled={hint.is_met} on.click={hint.follow()}>"Set it up for me"</button>
+      <button on.click={hint.put_away()}>"Put away"</button>
+    </div>
+  </div>
 }
 
 view Entry(pattern: Pattern) {
@@ -38,6 +62,8 @@ view Entry(pattern: Pattern) {
     class.drawn={@is_drawn}
     class.killed={@is_killed}
     aria-label={if @is_drawn { "{pattern.title}, drawn" } else { "{pattern.title}" }}
+    aria-pressed={hint.wanted == pattern}
+    on.click={hint.toggle(pattern)}
     data-tip={pattern.title}
     style.--glow={@glow}
   >

@@ -4,10 +4,11 @@ import ./dinner
 import ./framing
 import ./grain { Kind }
 import ./hands { Notch }
+import ./hint
 import ./point { Point }
 
 // A press this far from the middle, or further, is on the rim.
-const rim_start = 0.93
+const rim_start = 0.91
 
 // A press that wanders less than this is a tap.
 const tap_slop = 0.025
@@ -59,7 +60,10 @@ fn use_tool(place: Point) -> Held? {
     return if dinner.pour_pinch(kind, place) { Held.jar(kind, place) } else { none }
   }
 
-  if dinner.tool == :finger { return Held.finger(try dinner.rest_finger(place)) }
+  if dinner.tool == :finger {
+    return Held.finger(try dinner.rest_finger(hint.snapped(place)))
+  }
+
   dinner.strike(place)
   none
 }
@@ -92,7 +96,7 @@ pub fn drag(event: PointerEvent) {
   @holds[event.id] = Hold { ..hold, lifts_on_release: false }
   match hold.held {
     :bow => if has_left(dinner.notch, place) { dinner.rub_at(hands.nearest_notch(place)) }
-    :finger(id) => dinner.slide_finger(id, place)
+    :finger(id) => dinner.slide_finger(id, hint.snapped(place))
     :jar(kind, _) => @holds[event.id].held = :jar(kind, place.kept_within(pouring_reach))
   }
 }

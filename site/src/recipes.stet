@@ -7,13 +7,13 @@ import ./point { Point }
 import ./shape { Atlas }
 
 // A recipe's finger stays clear of the rim, where a press would move the bow.
-const furthest_finger = 0.85
+const furthest_finger = 0.82
 
 // Only one in this many places along the still lines is tried.
 const place_stride = 5
 
 // A finger that comes this close to its place in a recipe goes exactly there.
-const snapping_distance = 0.06
+pub const snapping_distance = 0.085
 
 // `fingers` has one place, or none.
 pub data Recipe { notch: Notch, fingers: List<Point> }
@@ -28,7 +28,8 @@ pub fn find(atlas: Atlas, pattern: Pattern) -> Recipe? {
 }
 
 fn best_notch(atlas: Atlas, pattern: Pattern, fingers: [Point]) -> Recipe? {
-  List.filled_by(hands.notch_count, steps => Recipe { notch: hands.notch_at(steps), fingers })
+  List
+    .filled_by(hands.notch_count, steps => Recipe { notch: hands.notch_at(steps), fingers })
     .filter(recipe => lead(atlas, pattern, recipe) > 0)
     .max_by(recipe => lead(atlas, pattern, recipe))
 }

@@ -1,12 +1,15 @@
 // The canvas, and the loop that keeps it moving.
 import browser
+import ./collection
 import ./dinner
 import ./framing
 import ./gestures
 import ./hands
+import ./hint
 import ./paint/bow
 import ./paint/brass
 import ./paint/fingers
+import ./paint/marks
 import ./paint/ripples
 import ./paint/seeds
 import ./words
@@ -71,6 +74,10 @@ fn paint(pen: CanvasRenderingContext2D, backdrop: OffscreenCanvas, pose: bow.Pos
   pen.set_transform(scale, 0, 0, scale, F64(side) / 2.0, F64(side) / 2.0)
   ripples.paint(pen, dinner.blows)
   seeds.paint(pen, dinner.grains.grains)
+  if not hint.is_met and hint.wanted is some(pattern) and hint.recipe is some(recipe) {
+    marks.paint_hint(pen, collection.outlines[Int(pattern)], recipe)
+  }
+
   fingers.paint(pen, dinner.hand.places())
   bow.paint(pen, pose)
 }

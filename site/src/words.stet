@@ -1,6 +1,7 @@
 // What the page says about the gong.
 import ./hands { Notch }
 import ./patterns { Pattern }
+import ./recipes { Recipe }
 
 // `favorite` is the pattern that the bow drives, if the fingers spare any.
 pub fn rubbing(notch: Notch, finger_count: Int, favorite: Pattern?) -> Text {
@@ -14,4 +15,14 @@ pub fn rubbing(notch: Notch, finger_count: Int, favorite: Pattern?) -> Text {
 pub table lifted(is_ringing: Bool) -> Str {
   true  => "The gong rings on by itself, and its high notes fade first."
   false => "The bow is lifted. Press the rim to rub it."
+}
+
+pub fn directions(recipe: Recipe) -> Text {
+  fingers = if recipe.fingers.is_empty() {
+    "no fingers down"
+  } else {
+    "just one finger, in the ring"
+  }
+
+  "Rub at {hands.clock_time(recipe.notch)}, with {fingers}."
 }

@@ -1,0 +1,37 @@
+// The figure that the guest has asked about, and how to draw it.
+import ./dinner
+import ./patterns { Pattern }
+import ./point { Point }
+import ./recipes
+
+pub var wanted: Pattern? = none
+
+pub live recipe = if @wanted is some(pattern) { recipes.find(dinner.atlas, pattern) } else { none }
+pub live is_met = @wanted is not none and dinner.is_rubbing and dinner.favorite == @wanted
+
+// Asking about the same figure again puts the hint away.
+pub fn toggle(pattern: Pattern) {
+  if @wanted == pattern { return put_away() }
+  @wanted = pattern
+  dinner.pick_up(:finger)
+}
+
+pub fn put_away() { @wanted = none }
+
+task put_away_once_met {
+  run while @is_met
+  restart on @wanted
+
+  await sleep(3s)
+  put_away()
+}
+
+pub fn follow() {
+  steps = @recipe else return
+  dinner.lift_all_fingers()
+  for place in steps.fingers { _ = dinner.rest_finger(place) }
+  dinner.rub_at(steps.notch)
+}
+
+// A fine pattern needs its finger within a few pixels of the line, so the hint's ring draws it in.
+pub fn snapped(place: Point) -> Point { @recipe?.snapped(place) else place }

@@ -1,0 +1,47 @@
+// The chalk marks of a hint: the figure's lines, and rings for the bow and the finger.
+import browser
+import math { tau }
+import ../hands
+import ../outline { Stroke }
+import ../point { Point }
+import ../recipes { Recipe }
+
+type Pen = CanvasRenderingContext2D
+
+const chalk = "#8ff0e0"
+const ring_radius = recipes.snapping_distance
+
+pub fn paint_hint(pen: Pen, lines: [Stroke], recipe: Recipe) {
+  pen.begin_path()
+  for stroke in lines {
+    pen.move_to(stroke.from.x, stroke.from.y)
+    pen.line_to(stroke.to.x, stroke.to.y)
+  }
+
+  pen.stroke_style = "rgb(143 240 224 / 0.6)"
+  pen.line_width = 0.005
+  pen.stroke()
+  paint_ring(pen, hands.spot_of(recipe.notch), "bow")
+  for place in recipe.fingers { paint_ring(pen, place, "finger") }
+}
+
+fn paint_ring(pen: Pen, middle: Point, label: Str) {
+  pen.save()
+  pen.translate(middle.x, middle.y)
+  pen.begin_path()
+  pen.arc(0, 0, ring_radius, 0, tau)
+  pen.fill_style = "rgb(10 40 36 / 0.85)"
+  pen.fill()
+  pen.stroke_style = chalk
+  pen.line_width = 0.009
+  pen.stroke()
+
+  // Browsers round a font that's a fraction of a pixel high, so the text has its own scale.
+  pen.scale(0.003, 0.003)
+  pen.font = "17px sans-serif"
+  pen.text_align = :center
+  pen.text_baseline = :middle
+  pen.fill_style = chalk
+  pen.fill_text(label, 0, 0)
+  pen.restore()
+}
