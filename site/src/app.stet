@@ -2,7 +2,10 @@ import widgets/toasts
 import widgets/tooltips
 import ./book { Book }
 import ./controls { Controls }
+import ./speaker { BrowserSpeaker, Speaker }
 import ./stage { Stage }
+
+with Speaker = BrowserSpeaker {}
 
 view Page() {
   <main class="dinner dark">

@@ -1,6 +1,7 @@
 // The controls beside the gong.
 import icons { Icon }
 import ./dinner
+import ./sound
 import ./tools { Tool }
 
 pub view Controls() {
@@ -8,6 +9,7 @@ pub view Controls() {
     <Tools/>
     <Bow/>
     <Grains/>
+    <Senses/>
   </div>
 }
 
@@ -71,5 +73,11 @@ view Grains() {
         "Clear away"
       </button>
     </div>
+  </section>
+}
+
+view Senses() {
+  <section class="switches" aria-label="Options">
+    <label><input type="checkbox" role="switch" checked={sound.is_on} on.change={sound.toggle()}/>"Sound"</label>
   </section>
 }

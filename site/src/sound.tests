@@ -1,0 +1,51 @@
+import test_tabs { wait }
+import ./driving { open_gong, tap }
+
+data Listener {}
+
+Listener is Speaker {
+  fn hold(self, _notes: [Note]) {}
+}
+
+// The pitches that are sounding at more than this level.
+fn heard(level: F64) -> List<Text> {
+  call = Speaker.hold.calls.last() else return []
+  call.args.notes.filter(note => note.level > level).map(note => note.pitch.to_fixed(0))
+}
+
+test "the gong is silent until it's asked, and then sings the note that it shows"
+    with test_tabs, Speaker = Listener {} {
+  tab = open_gong()
+  wait(1s)
+  expect Speaker.hold.calls.is_empty()
+  tab.click("Sound")
+  expect heard(0.5) == ["564"]
+  tap(tab, 1.0, 0.0)
+  wait(1s)
+  expect heard(0.5) == ["111"]
+  tab.click("Sound")
+  wait(200ms)
+  expect heard(0.0).is_empty()
+}
+
+test "a hidden tab falls silent" with test_tabs, Speaker = Listener {} {
+  tab = open_gong()
+  tab.click("Sound")
+  wait(1s)
+  tab.hide()
+  wait(100ms)
+  expect heard(0.0).is_empty()
+  tab.show()
+  wait(100ms)
+  expect heard(0.5) == ["564"]
+}
+
+test "the real speaker can be turned on, off and on again" with test_tabs {
+  tab = open_gong()
+  for _ in 0..3 {
+    tab.click("Sound")
+    wait(200ms)
+  }
+
+  expect tab.is_checked("Sound")
+}
