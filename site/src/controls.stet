@@ -1,6 +1,7 @@
 // The controls beside the gong.
 import icons { Icon }
 import ./dinner
+import ./picture
 import ./sound
 import ./tools { Tool }
 
@@ -9,7 +10,7 @@ pub view Controls() {
     <Tools/>
     <Bow/>
     <Grains/>
-    <Senses/>
+    <Options/>
   </div>
 }
 
@@ -76,8 +77,18 @@ view Grains() {
   </section>
 }
 
-view Senses() {
-  <section class="switches" aria-label="Options">
-    <label><input type="checkbox" role="switch" checked={sound.is_on} on.change={sound.toggle()}/>"Sound"</label>
+view Options() {
+  <section aria-label="Options">
+    <div class="spread">
+      <Switch is_on={sound.is_on} on.flip={sound.toggle()}>"Sound"</Switch>
+      <Switch is_on={picture.shows_shaking} on.flip={picture.toggle_shaking()}>"Show the shaking"</Switch>
+    </div>
+    <div class="pair">
+      <button on.click={picture.save()}>"Save a picture"</button>
+    </div>
   </section>
+}
+
+view Switch(is_on: Bool, children: view(), on.flip) {
+  <label><input type="checkbox" role="switch" checked={is_on} on.change={on.flip()}/>children()</label>
 }
