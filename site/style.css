@@ -25,7 +25,7 @@ body {
 .dinner {
   display: grid;
   grid-template:
-    "title    stage book" auto
+    "title    stage options" auto
     "controls stage book" 1fr
     / 17rem minmax(0, 1fr) 17rem;
   gap: 1rem 0;
@@ -84,7 +84,7 @@ button[aria-pressed="true"] { border-color: var(--brass); background: rgb(233 19
 .tally div:last-child dd::before { content: "=" }
 .tally div + div { text-align: right }
 
-.book { grid-area: book; align-content: start; padding-top: 0.4rem; border-top: 0 }
+.book { grid-area: book; align-content: start }
 .book h2 small { color: var(--faded); font: 0.85rem var(--font-sans) }
 .book ul { display: grid; grid-template-columns: repeat(4, 1fr); gap: 0.55rem 0.7rem; margin: 0; padding: 0; list-style: none }
 .book li { margin: 0 }
@@ -115,3 +115,11 @@ button.entry { position: relative; display: grid; gap: 0.3rem; width: 100%; padd
 .hint h3 { margin: 0; color: var(--chalk); font-size: 1.1rem; font-weight: 500 }
 .hint p { margin: 0; font-size: 0.9rem }
 .hint .pair { grid-template-columns: auto auto }
+
+.options { grid-area: options; align-content: center; padding: 0; border: 0 }
+
+.help { width: min(42rem, 100vw - 2rem); max-width: none; border: 1px solid var(--hairline); color: var(--cream); background: #14292a }
+.help h2 { font-size: 1.6rem }
+.help h3 { margin: 0 0 0.4rem; color: var(--brass); font-size: 1.05rem; font-weight: 500 }
+.help p { color: inherit; font-size: 0.95rem }
+.key-lists { display: grid; grid-template-columns: repeat(auto-fit, minmax(15rem, 1fr)); gap: 1rem 2.5rem }

@@ -1,8 +1,6 @@
 // The controls beside the gong.
 import icons { Icon }
 import ./dinner
-import ./picture
-import ./sound
 import ./tools { Tool }
 
 pub view Controls() {
@@ -10,7 +8,6 @@ pub view Controls() {
     <Tools/>
     <Bow/>
     <Grains/>
-    <Options/>
   </div>
 }
 
@@ -75,20 +72,4 @@ view Grains() {
       </button>
     </div>
   </section>
-}
-
-view Options() {
-  <section aria-label="Options">
-    <div class="spread">
-      <Switch is_on={sound.is_on} on.flip={sound.toggle()}>"Sound"</Switch>
-      <Switch is_on={picture.shows_shaking} on.flip={picture.toggle_shaking()}>"Show the shaking"</Switch>
-    </div>
-    <div class="pair">
-      <button on.click={picture.save()}>"Save a picture"</button>
-    </div>
-  </section>
-}
-
-view Switch(is_on: Bool, children: view(), on.flip) {
-  <label><input type="checkbox" role="switch" checked={is_on} on.change={on.flip()}/>children()</label>
 }

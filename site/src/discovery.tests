@@ -5,6 +5,7 @@ import ./outline { still_lines }
 import ./patterns { Pattern }
 import ./recipes
 import ./shape { Atlas }
+import ./hands
 
 fn drawn_figures(herd: Herd, atlas: Atlas) -> List<Pattern> {
   Pattern.all.filter(pattern => {
@@ -37,4 +38,10 @@ test "a bare gong, an even scattering and one heap in the middle draw nothing" {
   scattered.scatter(:poppy, 3000, edit dice)
   heaped.pour(:poppy, 3000, Point {}, 0.02, edit dice)
   for herd in [Herd(), scattered, heaped] { expect drawn_figures(herd, atlas).is_empty() }
+}
+
+test "nine figures come from the bow alone, as the help says" {
+  atlas = Atlas()
+  favorites = List.filled_by(24, steps => gong.favorite(atlas, hands.notch_at(steps), []))
+  expect Pattern.all.count(pattern => favorites.has(pattern)) == 9
 }

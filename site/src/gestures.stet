@@ -3,7 +3,7 @@
 import ./dinner
 import ./framing
 import ./grain { Kind }
-import ./hands { Notch }
+import ./hands { Finger, Notch }
 import ./hint
 import ./point { Point }
 
@@ -38,8 +38,19 @@ pub fn press(event: PointerEvent) {
   if take_hold(place_of(event)) is some(hold) { @holds[event.id] = hold }
 }
 
+// A press and a release in one, for the keyboard.
+pub fn tap_face(place: Point) {
+  if finger_to_take(place) is some(finger) { return dinner.lift_finger(finger.id) }
+  _ = use_tool(place)
+}
+
+// With any other tool in hand, a press on a finger uses that tool.
+fn finger_to_take(place: Point) -> Finger? {
+  if dinner.tool == :finger { dinner.hand.finger_at(place) } else { none }
+}
+
 fn take_hold(start: Point) -> Hold? {
-  if dinner.tool == :finger and dinner.hand.finger_at(start) is some(finger) {
+  if finger_to_take(start) is some(finger) {
     return Hold { held: :finger(finger.id), start, lifts_on_release: true }
   }
 

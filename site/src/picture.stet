@@ -5,6 +5,7 @@ import ./collection
 import ./dinner
 import ./framing
 import ./hint
+import ./keys
 import ./paint/bow
 import ./paint/fingers
 import ./paint/glow
@@ -39,6 +40,7 @@ pub fn paint(pen: CanvasRenderingContext2D, easel: Easel) {
 
   fingers.paint(pen, dinner.hand.places())
   bow.paint(pen, easel.pose)
+  if keys.shows_cursor { marks.paint_cursor(pen, keys.cursor) }
 }
 
 pub action save() {

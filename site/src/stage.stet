@@ -3,6 +3,7 @@ import browser
 import ./dinner
 import ./gestures
 import ./hands
+import ./keys
 import ./paint/bow
 import ./paint/brass
 import ./paint/glow
@@ -19,10 +20,16 @@ pub view Stage() {
   <div class="stage">
     <canvas
       id="gong"
-      role="img"
-      aria-label="The gong"
+      role="application"
+      aria-label="The gong. Aim with the arrow keys, and press Enter to use your tool."
+      tabindex="0"
+      on.keydown={keys.press(event, keys.on_the_gong)}
+      on.blur={keys.hide_cursor()}
       on.mount={await animate(element)}
-      on.pointerdown={gestures.press(event)}
+      on.pointerdown={
+        keys.hide_cursor()
+        gestures.press(event)
+      }
       on.pointermove={gestures.drag(event)}
       on.pointerup={gestures.release(event)}
       on.pointercancel={gestures.cancel(event)}

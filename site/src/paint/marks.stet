@@ -1,4 +1,4 @@
-// The chalk marks of a hint: the figure's lines, and rings for the bow and the finger.
+// Chalk marks on the gong: a hint's lines and rings, and the keyboard's cursor.
 import browser
 import math { tau }
 import ../hands
@@ -44,4 +44,15 @@ fn paint_ring(pen: Pen, middle: Point, label: Str) {
   pen.fill_style = chalk
   pen.fill_text(label, 0, 0)
   pen.restore()
+}
+
+pub fn paint_cursor(pen: Pen, middle: Point) {
+  pen.begin_path()
+  pen.arc(middle.x, middle.y, hands.finger_radius, 0, tau)
+  pen.stroke_style = "#0a2824"
+  pen.line_width = 0.02
+  pen.stroke()
+  pen.stroke_style = chalk
+  pen.line_width = 0.009
+  pen.stroke()
 }

@@ -1,0 +1,69 @@
+// Playing from the keyboard. A cursor on the gong stands in for the pointer.
+import widgets/shortcuts { Command }
+import ./dinner
+import ./gestures
+import ./hands
+import ./point { Point }
+import ./sound
+import ./tools { Tool }
+
+const cursor_step = 0.04
+const cursor_reach = 0.9
+
+pub type Action =
+  | turn_bow(steps: Int)
+  | toggle_bow
+  | pick_up(Tool)
+  | lift_fingers
+  | scatter
+  | toggle_sound
+  | move_cursor(Point)
+  | use_tool
+
+pub const anywhere: List<Command<Action>> = [
+  Command { id: :turn_bow(1), label: "Move the bow clockwise", keys: "." },
+  Command { id: :turn_bow(-1), label: "Move the bow back", keys: "," },
+  Command { id: :toggle_bow, label: "Lift the bow, or rub", keys: "b" },
+  Command { id: :lift_fingers, label: "Lift the fingers", keys: "l" },
+  Command { id: :scatter, label: "Scatter afresh", keys: "s" },
+  Command { id: :toggle_sound, label: "Sound on or off", keys: "m" },
+  Command { id: :pick_up(:finger), label: "Use a finger", keys: "1" },
+  Command { id: :pick_up(:mallet), label: "Use the mallet", keys: "2" },
+  Command { id: :pick_up(:poppy), label: "Pour poppy seeds", keys: "3" },
+  Command { id: :pick_up(:salt), label: "Pour salt", keys: "4" },
+  Command { id: :pick_up(:pepper), label: "Pour peppercorns", keys: "5" },
+]
+
+// These would take the keys from other controls, so they work only while the gong has the focus.
+pub const on_the_gong: List<Command<Action>> = [
+  Command { id: :move_cursor(Point { x: -1.0 }), label: "Aim left", keys: "left" },
+  Command { id: :move_cursor(Point { x: 1.0 }), label: "Aim right", keys: "right" },
+  Command { id: :move_cursor(Point { y: -1.0 }), label: "Aim up", keys: "up" },
+  Command { id: :move_cursor(Point { y: 1.0 }), label: "Aim down", keys: "down" },
+  Command { id: :use_tool, label: "Touch, strike or pour there", keys: "enter" },
+]
+
+pub var cursor = Point {}
+pub var shows_cursor = false
+
+var listener = shortcuts.Listener()
+
+pub fn press(event: KeyEvent, commands: [Command<Action>]) {
+  if @listener.press(event, commands) is some(chosen) { perform(chosen) }
+}
+
+pub fn hide_cursor() { @shows_cursor = false }
+
+fn perform(chosen: Action) {
+  if chosen is :move_cursor(_) | :use_tool { @shows_cursor = true }
+  match chosen {
+    :turn_bow(steps) => dinner.rub_at(hands.notch_at(dinner.notch + steps))
+    :toggle_bow => dinner.toggle_bow()
+    :pick_up(tool) => dinner.pick_up(tool)
+    :lift_fingers => dinner.lift_all_fingers()
+    :scatter => dinner.scatter_afresh()
+    :toggle_sound => sound.toggle()
+    :move_cursor(way) => @cursor = (@cursor + way * cursor_step).kept_within(cursor_reach)
+    :use_tool => gestures.tap_face(@cursor)
+  }
+}

@@ -1,0 +1,49 @@
+import test_tabs { css, wait }
+import ./driving { canvas, color, open_gong, status, tally }
+
+with test_tabs
+
+test "the bow goes both ways round the rim, past twelve, and lifts" {
+  tab = open_gong()
+  tab.press(".")
+  expect status(tab).starts_with("Rubbing at 3 o’clock")
+  for _ in 0..7 { tab.press(",") }
+  expect status(tab).starts_with("Rubbing at half past 11")
+  tab.press("b")
+  expect tab.is_visible("Rub the rim")
+}
+
+test "the cursor rests a finger where it points, lifts it again, and pours" {
+  tab = open_gong()
+  tab.focus(css(canvas))
+  for _ in 0..10 { tab.press("left") }
+  for _ in 0..5 { tab.press("up") }
+  tab.press("enter")
+  wait(100ms)
+  expect status(tab).contains("1 finger down") and color(tab, -0.4, -0.18).b > 230
+  tab.press("enter")
+  expect not status(tab).contains("finger")
+  for _ in 0..40 { tab.press("left") }
+  tab.press("b")
+  tab.click("Clear away")
+  tab.press("4")
+  tab.press_in(css(canvas), "enter")
+  expect tally(tab) == [60, 0, 60]
+}
+
+test "the arrow keys still work the slider, and Enter still presses a button" {
+  tab = open_gong()
+  tab.press_in("Pressure", "left")
+  expect tab.texts(css("output")) == ["75%"]
+  tab.press_in("Clear away", "enter")
+  expect tally(tab) == [0, 0, 0] and not status(tab).contains("finger")
+}
+
+test "the help lists the keys, and keeps them from the gong while it's open" {
+  tab = open_gong()
+  tab.click("How it works")
+  expect tab.is_visible("Move the bow clockwise")
+  tab.press(".")
+  tab.press("escape")
+  expect tab.count(css("dialog")) == 0 and status(tab).starts_with("Rubbing at half past 2")
+}

@@ -1,0 +1,29 @@
+// The switches and buttons that aren't about the gong itself.
+import ./help { Help }
+import ./picture
+import ./sound
+
+pub view Options() {
+  var shows_help = false
+
+  <section class="options" aria-label="Options">
+    <div class="spread">
+      <Switch is_on={sound.is_on} on.flip={sound.toggle()}>"Sound"</Switch>
+      <Switch is_on={picture.shows_shaking} on.flip={picture.toggle_shaking()}>
+        "Show the shaking"
+      </Switch>
+    </div>
+    <div class="pair">
+      <button on.click={picture.save()}>"Save a picture"</button>
+      <button on.click={@shows_help = true}>"How it works"</button>
+    </div>
+    if @shows_help { <Help on.close={@shows_help = false}/> }
+  </section>
+}
+
+view Switch(is_on: Bool, children: view(), on.flip) {
+  <label>
+    <input type="checkbox" role="switch" checked={is_on} on.change={on.flip()}/>
+    children()
+  </label>
+}
