@@ -39,8 +39,9 @@ body {
 }
 
 .dinner > header { grid-area: title }
-.dinner > header p { margin: 0.5rem 0 0; color: var(--faded) }
+.dinner > header p { margin: 0.5rem 0 0; color: var(--faded); text-wrap: balance }
 
+h1, h2, h3 { font-family: var(--font-heading) }
 h1 { margin: 0; color: var(--brass); font-size: 2.3rem; font-weight: 500; line-height: 1 }
 h1 small { color: inherit; font-size: 0.6em; font-style: italic; white-space: nowrap }
 
@@ -51,7 +52,7 @@ h1 small { color: inherit; font-size: 0.6em; font-style: italic; white-space: no
 .controls { grid-area: controls; display: grid; gap: 1rem; align-content: start }
 
 section { display: grid; gap: 0.6rem; padding-top: 0.75rem; border-top: 1px solid var(--hairline) }
-h2 { margin: 0; color: var(--brass); font-size: 1.15rem; font-weight: 500 }
+h2 { margin: 0; color: var(--brass); font-size: 1.25rem; font-weight: 500 }
 .advice { margin: 0; color: var(--faded); font-size: 0.85rem }
 .pair { display: grid; grid-template-columns: 1fr 1fr; gap: 0.5rem }
 .spread { display: flex; justify-content: space-between; align-items: baseline }
@@ -111,7 +112,8 @@ button.entry { position: relative; display: grid; gap: 0.3rem; width: 100%; padd
 
 .entry[aria-pressed="true"] svg { outline: 2px solid var(--chalk); outline-offset: 1px; opacity: 1 }
 .advice strong { color: var(--cream); font-weight: inherit }
-.hint { display: grid; gap: 0.4rem; padding: 0.7rem; border: 1px solid rgb(143 240 224 / 0.4); border-radius: var(--radius); background: var(--well) }
+.hint { display: grid; gap: 0.4rem; padding: 0.7rem; border: 1px solid rgb(143 240 224 / 0.4); border-radius: var(--radius); background: #0e1f1b }
+.book > :has(.hint) { position: sticky; bottom: 0.5rem }
 .hint h3 { margin: 0; color: var(--chalk); font-size: 1.1rem; font-weight: 500 }
 .hint p { margin: 0; font-size: 0.9rem }
 .hint .pair { grid-template-columns: auto auto }
@@ -122,4 +124,43 @@ button.entry { position: relative; display: grid; gap: 0.3rem; width: 100%; padd
 .help h2 { font-size: 1.6rem }
 .help h3 { margin: 0 0 0.4rem; color: var(--brass); font-size: 1.05rem; font-weight: 500 }
 .help p { color: inherit; font-size: 0.95rem }
+.help kbd { color: var(--cream); font-size: 0.85rem }
 .key-lists { display: grid; grid-template-columns: repeat(auto-fit, minmax(15rem, 1fr)); gap: 1rem 2.5rem }
+
+/* With no room for three columns, the gong stays in view while the rest scrolls beside it. */
+@media (width < 68rem) {
+  .dinner {
+    grid-template:
+      "stage title" auto
+      "stage controls" auto
+      "stage book" auto
+      "stage options" 1fr
+      / minmax(0, 1fr) 17rem;
+    column-gap: 1rem;
+  }
+  .stage { position: sticky; top: 1.25rem; align-self: start; height: calc(100dvh - 2.5rem) }
+  .options { align-content: start; padding-top: 0.75rem; border-top: 1px solid var(--hairline) }
+}
+
+/* On a screen that's upright, the rest scrolls under it. */
+@media (width < 68rem) and (orientation: portrait) {
+  :root { scroll-padding-top: 62dvh }
+  body { background: #132a25 }
+  .dinner { display: flex; flex-direction: column; gap: 0.75rem; padding: 1rem 0 4rem }
+  .dinner > :is(header, .controls, section) { width: min(100% - 2rem, 34rem); margin-inline: auto }
+  .dinner > header { text-align: center }
+  h1 { font-size: 1.9rem }
+  .stage {
+    top: 0;
+    z-index: 1;
+    align-self: stretch;
+    height: auto;
+    background: radial-gradient(closest-side, #2c5247 70%, #132a25);
+    box-shadow: 0 0 12px 6px #132a25;
+  }
+  .stage canvas { width: min(100%, 54dvh) }
+  .caption { min-height: 2lh; padding: 0 1rem; font-size: 1rem }
+  .options { order: 1 }
+  .tools .advice { min-height: 0 }
+  .book ul { grid-template-columns: repeat(5, 1fr) }
+}

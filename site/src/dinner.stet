@@ -37,7 +37,9 @@ pub live is_ringing = @plate.loudest() is not none
 
 task lay_the_table {
   scatter_afresh()
-  @is_rubbing = true
+
+  // The page opens with a stampede, unless the guest has asked for less motion.
+  @is_rubbing = not Window.matches_media("(prefers-reduced-motion: reduce)")
 }
 
 pub fn advance(seconds: F64) {

@@ -21,8 +21,8 @@ pub type Action =
   | use_tool
 
 pub const anywhere: List<Command<Action>> = [
-  Command { id: :turn_bow(1), label: "Move the bow clockwise", keys: "." },
-  Command { id: :turn_bow(-1), label: "Move the bow back", keys: "," },
+  Command { id: :turn_bow(1), label: "Move the bow clockwise", keys: "]" },
+  Command { id: :turn_bow(-1), label: "Move the bow back", keys: "[" },
   Command { id: :toggle_bow, label: "Lift the bow, or rub", keys: "b" },
   Command { id: :lift_fingers, label: "Lift the fingers", keys: "l" },
   Command { id: :scatter, label: "Scatter afresh", keys: "s" },

@@ -5,9 +5,9 @@ with test_tabs
 
 test "the bow goes both ways round the rim, past twelve, and lifts" {
   tab = open_gong()
-  tab.press(".")
+  tab.press("]")
   expect status(tab).starts_with("Rubbing at 3 o’clock")
-  for _ in 0..7 { tab.press(",") }
+  for _ in 0..7 { tab.press("[") }
   expect status(tab).starts_with("Rubbing at half past 11")
   tab.press("b")
   expect tab.is_visible("Rub the rim")
@@ -43,7 +43,7 @@ test "the help lists the keys, and keeps them from the gong while it's open" {
   tab = open_gong()
   tab.click("How it works")
   expect tab.is_visible("Move the bow clockwise")
-  tab.press(".")
+  tab.press("]")
   tab.press("escape")
   expect tab.count(css("dialog")) == 0 and status(tab).starts_with("Rubbing at half past 2")
 }
