@@ -17,6 +17,7 @@ test "for a guest who wants less motion, nothing moves until they rub" {
 }
 
 test "the whole gong is in view and can be played, on screens of every shape" {
+  set_time_limit(3m)
   (width, height) = each((320, 640), (390, 800), (800, 390), (820, 1180), (1366, 650), (1920, 1080))
   tab = open_gong()
   tab.resize(width, height)

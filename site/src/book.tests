@@ -53,3 +53,11 @@ test "the pattern that's sounding glows by its level" {
   expect tab.attribute(css("[data-tip='Star anise']"), "style") == "--glow: 0.8;"
   expect tab.attribute(css("[data-tip='Doily']"), "style") == "--glow: 0;"
 }
+
+test "a figure is announced just once, even if the book can't be saved" {
+  tab = open_gong()
+  tab.set_storage_full(true)
+  wait(4s)
+  expect tab.count(css(".toast"), showing: "Star anise is in your book.") == 1
+  expect progress(tab) == "1 of 20 drawn"
+}

@@ -7,6 +7,7 @@ import ./hands { Hand, Notch }
 import ./herd { Herd }
 import ./paint/ripples { Ripple }
 import ./point { Point }
+import ./rubbing
 import ./shape { Atlas }
 import ./tools { Tool }
 
@@ -33,6 +34,7 @@ var rolls = Dice(u32(Random.below(1_000_000_000)))
 pub live tally = @grains.tally()
 pub live contacts = gong.contacts(@atlas, @notch, @hand.places())
 pub live favorite = gong.favorite(@atlas, @notch, @hand.places())
+pub live is_muffled = rubbing.shares(@contacts).all(share => share < rubbing.full / 2)
 pub live is_ringing = @plate.loudest() is not none
 
 task lay_the_table {

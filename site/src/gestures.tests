@@ -58,6 +58,13 @@ test "a finger that's dragged off the gong is lifted, and doesn't come back" {
   expect status(tab) == "Rubbing at half past 2: Star anise, 564 Hz"
 }
 
+test "the caption says when the fingers barely spare a pattern, since little will move" {
+  tab = open_gong()
+  tap(tab, 0.3, 0.3)
+  tap(tab, -0.5, -0.3)
+  expect status(tab).contains("2 fingers down") and status(tab).ends_with(", nearly choked")
+}
+
 test "five fingers choke the gong, and a sixth is refused" {
   tab = open_gong()
   for i in 0..5 { tap(tab, -0.7 + 0.3 * F64(i), 0.35) }

@@ -81,3 +81,14 @@ test "a new note jolts the gong, and a steady one doesn't" {
   ring_for(edit gong, 2, Rub { notch: 0, pressure: 1.0 }, [])
   expect gong.shaking().jolt < 0.01
 }
+
+test "the shaking adds up the patterns' energies, each at its own level" {
+  atlas = Atlas()
+  place = Point { y: -0.8 }
+  voices = [
+    Voice { shape: atlas.shape(:bun), level: 0.5 },
+    Voice { shape: atlas.shape(:onion), level: 0.3 },
+  ]
+  expected = (0.5 * exact_motion(:bun, place)).hypot(0.3 * exact_motion(:onion, place))
+  expect Shaking { voices }.at(place).is_near(expected, 0.005)
+}

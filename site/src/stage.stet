@@ -36,7 +36,7 @@ pub view Stage() {
     ></canvas>
     <p class="caption" role="status">
       if dinner.is_rubbing {
-        {words.rubbing(dinner.notch, dinner.hand.fingers.size, dinner.favorite)}
+        {words.rubbing(dinner.notch, dinner.hand.fingers.size, dinner.favorite, dinner.is_muffled)}
       } else {
         {words.lifted(dinner.is_ringing)}
       }

@@ -4,12 +4,13 @@ import ./patterns { Pattern }
 import ./recipes { Recipe }
 
 // `favorite` is the pattern that the bow drives, if the fingers spare any.
-pub fn rubbing(notch: Notch, finger_count: Int, favorite: Pattern?) -> Text {
+pub fn rubbing(notch: Notch, finger_count: Int, favorite: Pattern?, is_muffled: Bool) -> Text {
   place = hands.clock_time(notch)
   pattern = favorite else return "The fingers choke every pattern at {place}. Move one, or lift it."
   fingers = finger_count.with_noun("finger", "fingers")
   how = if finger_count == 0 { "" } else { " with {fingers} down" }
-  "Rubbing at {place}{how}: {pattern.title}, {pattern.pitch().to_fixed(0)} Hz"
+  note = if is_muffled { "nearly choked" } else { "{pattern.pitch().to_fixed(0)} Hz" }
+  "Rubbing at {place}{how}: {pattern.title}, {note}"
 }
 
 pub table lifted(is_ringing: Bool) -> Str {
