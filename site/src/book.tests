@@ -61,3 +61,20 @@ test "a figure is announced just once, even if the book can't be saved" {
   expect tab.count(css(".toast"), showing: "Star anise is in your book.") == 1
   expect progress(tab) == "1 of 20 drawn"
 }
+
+test "a lighter pressure sounds the pattern more softly" {
+  tab = open_gong()
+  tab.type("Pressure", "30")
+  wait(1s)
+  expect tab.attribute(css("[data-tip='Star anise']"), "style") == "--glow: 0.3;"
+}
+
+test "the onion's entry shows its three rings" {
+  path = open_gong().attribute(css("[data-tip='Onion'] path"), "d") else ""
+  numbers =
+    path.replace("M", " ").replace("L", " ").words().list().filter_map(word => word.to_float())
+  radii = numbers.chunks(2).map(pair => pair[0].hypot(pair[1]))
+  rings = [0.248, 0.569, 0.892]
+  expect radii.all(radius => rings.any(ring => radius.is_near(ring, 0.005)))
+  expect rings.all(ring => radii.any(radius => radius.is_near(ring, 0.005)))
+}

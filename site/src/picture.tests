@@ -44,3 +44,24 @@ test "the picture is saved as a PNG" {
   expect file.name == "stampede-on-the-gong.png" and file.body[1..4] == "PNG".bytes
   expect file.body.size > 100_000
 }
+
+test "the bow is painted at its notch, and backs away when it's lifted" {
+  tab = open_gong()
+  tab.click("Clear away")
+  tap(tab, 1.0, 0.0)
+  wait(500ms)
+  expect color(tab, 1.022, 0.12).b > 150 and color(tab, -1.022, 0.12).b < 60
+  tab.click("Lift the bow")
+  wait(500ms)
+  expect color(tab, 1.022, 0.12).b < 60 and color(tab, 1.082, 0.12).b > 150
+}
+
+test "a hint chalks the figure's own lines on the gong" {
+  tab = open_gong()
+  tab.click("Clear away")
+  tab.click("Hot cross bun")
+  wait(100ms)
+  for far in [0.2, 0.4, 0.6] {
+    expect color(tab, far, far).b > 110 and color(tab, far, 0.0).b < 110
+  }
+}
