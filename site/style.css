@@ -46,7 +46,8 @@ h1 { margin: 0; color: var(--brass); font-size: 2.3rem; font-weight: 500; line-h
 h1 small { color: inherit; font-size: 0.6em; font-style: italic; white-space: nowrap }
 
 .stage { grid-area: stage; display: grid; place-content: center stretch; justify-items: center }
-.stage canvas { width: min(100%, 100dvh - 5rem); aspect-ratio: 1; touch-action: none; cursor: pointer }
+.stage canvas { width: min(100%, 100dvh - 5rem); aspect-ratio: 1; border-radius: 50%; touch-action: none; cursor: pointer }
+.stage canvas:focus-visible { outline: 1px dashed var(--brass); outline-offset: -2px }
 .caption { min-height: 1.5em; margin: 0; font: italic 1.15rem var(--font-heading); text-align: center }
 
 .controls { grid-area: controls; display: grid; gap: 1rem; align-content: start }
@@ -155,10 +156,10 @@ button.entry { position: relative; display: grid; gap: 0.3rem; width: 100%; padd
     z-index: 1;
     align-self: stretch;
     height: auto;
-    background: radial-gradient(closest-side, #2c5247 70%, #132a25);
+    background: #132a25;
     box-shadow: 0 0 12px 6px #132a25;
   }
-  .stage canvas { width: min(100%, 54dvh) }
+  .stage canvas { width: min(100%, 54dvh); background: radial-gradient(closest-side, #2c5247 70%, #132a25) }
   .caption { min-height: 2lh; padding: 0 1rem; font-size: 1rem }
   .options { order: 1 }
   .tools .advice { min-height: 0 }
