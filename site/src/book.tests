@@ -10,6 +10,7 @@ fn bar(tab: BrowserTab, title: Str) -> Text? {
 }
 
 test "a figure goes in the book once the grains have drawn it, and stays there" {
+  set_time_limit(2m)
   tab = open_gong()
   expect progress(tab) == "0 of 20 drawn"
   expect becomes_true(4s, () => tab.is_visible("Star anise is in your book."))

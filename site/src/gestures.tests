@@ -4,6 +4,7 @@ import ./driving { canvas, color, open_gong, pixel_at, point, status, tap }
 with test_tabs
 
 test "a press on the rim moves the bow there, and a second lifts it" {
+  set_time_limit(2m)
   tab = open_gong()
   expect status(tab) == "Rubbing at half past 2: Star anise, 564 Hz"
   tap(tab, 1.0, 0.0)

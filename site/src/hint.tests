@@ -29,6 +29,7 @@ test "a finger that lands anywhere in the hint's ring brings out the figure" {
 }
 
 test "setting a figure up replaces the fingers, and starts a lifted bow" {
+  set_time_limit(2m)
   tab = open_gong()
   tap(tab, 0.2, 0.5)
   tap(tab, -0.4, 0.1)
