@@ -72,6 +72,11 @@ pub fn Grain.advance(edit self, seconds: F64, shaking: Shaking, edit dice: Dice)
   claim if old @stage == :spilled { @stage == :spilled }
   claim @kind == old @kind and @threshold == old @threshold
 
+  // A hop uses up its time, and is over once that has run out.
+  claim if old @stage == :hopping and @stage == :hopping {
+    @seconds_left == old @seconds_left - seconds and @seconds_left > 0.0
+  }
+
   match @stage {
     :resting => {
       strength = shaking.at(@place)

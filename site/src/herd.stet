@@ -12,6 +12,24 @@ pub type Herd { pub readonly grains: List<Grain> = [], pub readonly poured: Int 
   claim @grains.count(is_on_gong) + @grains.count(is_spilled) == @poured
   claim @grains.size == @poured
 
+  // No jar gives more than it holds.
+  claim every kind: Kind { @grains.count(grain => grain.kind == kind) <= kind.jar }
+
+  // No grain is ever lost, or turned into another kind.
+  claim every method {
+    @grains.size >= (old @grains).size
+      and every i, before in old @grains { @grains[i].kind == before.kind }
+  }
+
+  // Nothing but the shaking sets a grain hopping.
+  claim every method except [advance] {
+    every i, grain in @grains {
+      if grain.stage == :hopping {
+        i < (old @grains).size and identical(grain, (old @grains)[i])
+      }
+    }
+  }
+
 fn is_on_gong(grain: Grain) -> Bool { grain.place.is_on_gong() }
 
 fn is_spilled(grain: Grain) -> Bool { grain.stage == :spilled }
@@ -23,19 +41,25 @@ pub data Tally { on_gong: Int, spilled: Int, poured: Int }
 pub fn Herd.tally(self) -> Tally {
   claim result.on_gong + result.spilled == result.poured
   claim result.on_gong == @grains.count(grain => grain.place.is_on_gong())
+  claim result.spilled == @grains.count(grain => not grain.place.is_on_gong())
   claim result.poured == @grains.size
 
   Tally { on_gong: @grains.count(is_on_gong), spilled: @grains.count(is_spilled), poured: @poured }
 }
 
 pub fn Herd.left_in_jar(self, kind: Kind) -> Int {
+  claim 0 <= result <= kind.jar
+
   kind.jar - @grains.count(grain => grain.kind == kind)
 }
 
 // Pours `wanted` grains within `spread` of a place, or as many as the jar still holds. Any that
 // miss the gong are spilled at once.
 pub fn Herd.pour(edit self, kind: Kind, wanted: Size, middle: Point, spread: F64, edit dice: Dice) {
-  claim @poured == old @poured + max(0, min(wanted, old @left_in_jar(kind)))
+  claim @poured
+    == old @poured + min(wanted, kind.jar - (old @grains).count(grain => grain.kind == kind))
+  claim every i, before in old @grains { identical(@grains[i], before) }
+  claim every i in old @poured..@poured { @grains[i].kind == kind }
 
   for _ in 0..min(wanted, @left_in_jar(kind)) {
     place = middle + dice.in_disc(spread)
@@ -51,6 +75,9 @@ pub fn Herd.scatter(edit self, kind: Kind, wanted: Size, edit dice: Dice) {
 // Gathers up every grain, spilled or not, and sprinkles them over the gong again.
 pub fn Herd.sweep_up(edit self, edit dice: Dice) {
   claim @poured == old @poured
+
+  // The prover can't follow the sine and the cosine that place a grain.
+  tested claim every grain in @grains { grain.stage == :resting }
 
   for edit grain in @grains {
     place = dice.in_disc(scatter_radius)

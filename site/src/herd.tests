@@ -69,3 +69,59 @@ test "a jolt flings a heap much further than steady shaking does" {
   expect steady.grains.count(grain => grain.place.distance_to(heap) > 0.2) < 5
   expect jolted.grains.count(grain => grain.place.distance_to(heap) > 0.2) > 100
 }
+
+// How many grains lie in each quarter of the gong.
+fn quarters(grains: [Grain]) -> List<Int> {
+  [(false, false), (false, true), (true, false), (true, true)].map(side => {
+    grains.count(grain => (grain.place.x > 0.0, grain.place.y > 0.0) == side)
+  })
+}
+
+test "a pour lands round the place that it's aimed at" (seed: u32, kind: Kind) {
+  var herd = Herd(), dice = Dice(seed)
+  middle = Point { x: 0.5, y: -0.2 }
+  herd.pour(kind, 90, middle, 0.06, edit dice)
+  expect herd.grains.all(grain => grain.place.distance_to(middle) < 0.0601)
+  expect herd.grains.count(grain => grain.place.distance_to(middle) > 0.03) > 45
+}
+
+test "scattering afresh spreads each kind over the whole gong, spilled grains too" {
+  var herd = Herd(), dice = Dice(7)
+  herd.pour(:poppy, 1000, Point { x: 1.15 }, 0.05, edit dice)
+  herd.pour(:salt, 800, Point { y: 0.5 }, 0.05, edit dice)
+  herd.pour(:pepper, 80, Point { y: -1.0 }, 0.05, edit dice)
+  herd.sweep_up(edit dice)
+  expect herd.tally() == Tally { on_gong: 1880, spilled: 0, poured: 1880 }
+  for (kind, poured) in [(Kind.poppy, 1000), (:salt, 800), (:pepper, 80)] {
+    grains = herd.grains.filter(grain => grain.kind == kind)
+    expect grains.size == poured and quarters(grains).all(count => count > poured / 8)
+    expect grains.count(grain => grain.place.length() > 0.7) > poured / 3
+  }
+}
+
+test "salt takes more shaking than poppy seeds, and peppercorns more again" {
+  var herd = Herd(), dice = Dice(7)
+  for kind in Kind.all { herd.scatter(kind, 90, edit dice) }
+  means = herd.grains.chunks(90).map(grains => grains.sum(grain => grain.threshold) / 90.0)
+  expect 1.5 * means[0] < means[1] and 1.5 * means[1] < means[2]
+}
+
+test "in the wildest shaking, every hop leaves the metal and is over within 0.6 seconds" {
+  var herd = Herd(), dice = Dice(7)
+  herd.pour(each(Kind.all), 90, Point { y: 0.5 }, 0.05, edit dice)
+  herd.advance(0.02, Shaking { ..sounding(:bun, 1.0), jolt: 1.0 }, edit dice)
+  herd.advance(0.02, Shaking {}, edit dice)
+  expect herd.grains.all(grain => grain.stage == :hopping and 0.0 < grain.height() < 0.12)
+  for _ in 0..28 { herd.advance(0.02, Shaking {}, edit dice) }
+  expect herd.grains.all(grain => grain.stage != :hopping)
+}
+
+test "a hop lands in the same place, whatever the frame rate" {
+  var slow = Herd(), dice = Dice(7)
+  slow.pour(:poppy, 50, Point { y: 0.5 }, 0.05, edit dice)
+  slow.advance(0.02, sounding(:bun, 1.0), edit dice)
+  var fast = copy slow
+  shake(edit slow, Shaking {}, 1, edit dice, frame_rate: 2)
+  shake(edit fast, Shaking {}, 1, edit dice, frame_rate: 144)
+  for i, grain in slow.grains { expect grain.place.distance_to(fast.grains[i].place) < 1e-9 }
+}

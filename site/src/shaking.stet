@@ -13,6 +13,8 @@ pub data Shaking { voices: List<Voice> = [], jolt: F64 = 0.0 }
 
 // Patterns of different pitches don't cancel, so it's their energies that add up.
 pub fn Shaking.at(self, place: Point) -> F64 {
+  claim never panics
+
   var energy = 0.0
   for voice in @voices {
     motion = voice.level * voice.shape.rise_at(place)

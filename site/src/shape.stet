@@ -11,6 +11,7 @@ const circles_per_radius = 128.0
 const circle_count = 184
 
 pub type Shape { rises: List<F64> }
+  claim @rises.size == nodes * nodes
 
 pub fn Shape.new(pattern: Pattern) -> Shape {
   swings = List.filled_by(circle_count, i => pattern.swing_at(F64(i) / circles_per_radius))
