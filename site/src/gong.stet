@@ -21,6 +21,7 @@ const faintest = 0.004
 pub data Rub { notch: Notch, pressure: F64 }
 
 pub type Gong { pub readonly atlas: Atlas, levels: List<F64>, jolt: F64 = 0.0 }
+  claim @levels.size == Pattern.all.size
 
 pub fn Gong.new(atlas: Atlas) -> Gong { Gong { atlas, levels: List.filled(Pattern.all.size, 0.0) } }
 
@@ -51,6 +52,17 @@ fn in_millionths(amount: F64) -> Motion {
 
 // What each pattern meets at the bow and the fingers, in the order of `Pattern.all`.
 pub fn contacts(atlas: Atlas, notch: Notch, fingers: [Point]) -> List<Contact> {
+  claim never panics
+
+  // Each pattern is measured by its own shape, at the bow's own notch and under every finger.
+  claim result.size == Pattern.all.size
+  claim every i, pattern in Pattern.all {
+    shape = atlas.shape(pattern)
+    result[i].at_bow == in_millionths([hands.spot_of(notch)].sum(spot => shape.rise_at(spot).abs()))
+      and result[i].under_fingers
+        == in_millionths(fingers.sum(finger => shape.rise_at(finger).abs()))
+  }
+
   spot = hands.spot_of(notch)
   Pattern.all.map(pattern => Contact {
     at_bow: in_millionths(motion(atlas, pattern, [spot])),
@@ -60,8 +72,13 @@ pub fn contacts(atlas: Atlas, notch: Notch, fingers: [Point]) -> List<Contact> {
 
 // The pattern that a bow would lock on to, or none if the fingers choke them all.
 pub fn favorite(atlas: Atlas, notch: Notch, fingers: [Point]) -> Pattern? {
-  shares = rubbing.shares(contacts(atlas, notch, fingers))
-  Pattern.all.filter(pattern => shares[Int(pattern)] > 0).max_by(pattern => shares[Int(pattern)])
+  spec met = contacts(atlas, notch, fingers)
+  claim (result is none) == every contact in met { rubbing.margin(contact) <= 0 }
+  claim if result is some(pattern) {
+    every contact in met { rubbing.margin(contact) <= rubbing.margin(met[Int(pattern)]) }
+  }
+
+  Pattern.all[try rubbing.leader(contacts(atlas, notch, fingers))]
 }
 
 // The level at which the bow would hold each pattern.

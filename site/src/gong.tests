@@ -92,3 +92,40 @@ test "the shaking adds up the patterns' energies, each at its own level" {
   expected = (0.5 * exact_motion(:bun, place)).hypot(0.3 * exact_motion(:onion, place))
   expect Shaking { voices }.at(place).is_near(expected, 0.005)
 }
+
+test "every one of five fingers counts, for every pattern at every notch" {
+  atlas = Atlas()
+  for notch in 0..hands.notch_count {
+    fingers = List.filled_by(5, i => Point.at(F64(notch + 4 * i), 0.15 + 0.2 * F64(i)))
+    for count in 0..=5 {
+      for i, contact in contacts(atlas, notch, fingers[..count]) {
+        pattern = Pattern.all[i]
+        at_bow = exact_motion(pattern, Point.at(F64(notch) * pi / 12.0, 1.0))
+        under_fingers = fingers[..count].sum(finger => exact_motion(pattern, finger))
+        expect (F64(contact.at_bow) / 1e6).is_near(at_bow, 0.02)
+        expect (F64(contact.under_fingers) / 1e6).is_near(under_fingers, 0.02 * F64(count))
+      }
+    }
+  }
+}
+
+test "any one of five fingers kills the bun, rubbed or ringing, though the other four spare it" {
+  var gong = Gong(Atlas())
+  rub = Rub { notch: 6, pressure: 1.0 }
+  var fingers = List.filled_by(5, i => Point.at(pi / 4.0, 0.2 + 0.15 * F64(i)))
+  ring_for(edit gong, 1, rub, fingers)
+  expect gong.loudest() == :bun and gong.level(:bun) > 0.9
+  fingers[each(0..5)] = Point { y: 0.7 }
+  ring_for(edit gong, 1, each(some(rub), none), fingers)
+  expect gong.level(:bun) == 0.0
+}
+
+test "the pattern that the caption names is the one that sounds loudest" {
+  atlas = Atlas()
+  var gong = Gong(atlas)
+  for notch in 0..hands.notch_count {
+    fingers = List.filled_by(notch % 3, i => Point.at(F64(notch + 3 * i), 0.3 + F64(i) * 0.4))
+    ring_for(edit gong, 2, Rub { notch, pressure: 0.8 }, fingers)
+    expect gong.loudest() == favorite(atlas, notch, fingers)
+  }
+}

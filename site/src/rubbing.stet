@@ -7,7 +7,7 @@
 pub const full = 1_000_000
 
 // The most that a pattern gets unless it's the favorite.
-pub const loudest_murmur = 60_000
+const loudest_murmur = 60_000
 
 // A finger drains this many times as much as the bow feeds.
 const grip = 2
@@ -25,12 +25,19 @@ pub type Share = Int where 0 <= it <= full
 pub data Contact { at_bow: Motion, under_fingers: Motion }
 
 // A pattern can sound only while this is above zero.
-pub fn Contact.favor(self) -> Int { @at_bow - grip * @under_fingers }
+pub fn Contact.favor(self) -> Int {
+  claim result == margin(self)
+
+  @at_bow - grip * @under_fingers
+}
 
 // It moves no less at the bow than the other does, and no more under the fingers.
 spec fn is_as_well_placed(one: Contact, other: Contact) -> Bool {
   one.at_bow >= other.at_bow and one.under_fingers <= other.under_fingers
 }
+
+// The claims' own measure of a pattern, which is kept apart from `favor` so that it checks it.
+pub spec fn margin(contact: Contact) -> Int { contact.at_bow - 2 * contact.under_fingers }
 
 // How strongly the bow drives each pattern.
 pub fn shares(contacts: [Contact]) -> List<Share> {
@@ -46,7 +53,22 @@ pub fn shares(contacts: [Contact]) -> List<Share> {
   // A pattern that another one beats outright is never more than a murmur.
   claim every one in contacts {
     every j, other in contacts {
-      if is_as_well_placed(one, other) and one != other { result[j] <= loudest_murmur }
+      if is_as_well_placed(one, other) and one != other { 100 * result[j] <= 6 * full }
+    }
+  }
+
+  // Where each is better on one count, the fingers count double.
+  claim every i, one in contacts {
+    every j, other in contacts {
+      if margin(one) > margin(other) { result[i] >= result[j] and 100 * result[j] <= 6 * full }
+    }
+  }
+
+  // The best placed pattern is the loudest, unless the fingers have choked it too.
+  claim every i, one in contacts {
+    if margin(one) > 0 and contacts.all(other => margin(other) <= margin(one)) {
+      result[i] > 0
+        and every j, other in contacts { margin(other) == margin(one) or result[j] < result[i] }
     }
   }
 
@@ -62,6 +84,18 @@ pub fn shares(contacts: [Contact]) -> List<Share> {
 
   best = contacts.map(contact => contact.favor()).max() else return []
   contacts.map(contact => share(contact.favor(), best))
+}
+
+// The position of the pattern that's driven hardest, or none if the fingers choke them all.
+pub fn leader(contacts: [Contact]) -> Int? {
+  claim (result is none) == every contact in contacts { margin(contact) <= 0 }
+  claim if result is some(i) {
+    0 <= i < contacts.size and every contact in contacts { margin(contact) <= margin(contacts[i]) }
+  }
+
+  best = try contacts.map(contact => contact.favor()).max()
+  if best <= 0 { return none }
+  contacts.find_where(contact => contact.favor() == best)
 }
 
 fn share(favor: Int, best: Int) -> Share {

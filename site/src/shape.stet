@@ -51,6 +51,7 @@ pub fn Shape.rise_at(self, place: Point) -> F64 {
 
 // Every pattern's shape. It takes a moment to make, and nothing to copy.
 pub type Atlas { shapes: List<Frozen<Shape>> }
+  claim @shapes.size == Pattern.all.size
 
 pub fn Atlas.new() -> Atlas {
   Atlas { shapes: Pattern.all.map(pattern => Frozen.of(Shape(pattern))) }
@@ -65,6 +66,18 @@ test "the grid agrees with the formula all over the gong" {
       (bearing, radius) = (F64(step) * 2.4, 0.1 + 0.9 * F64(step) / 200.0)
       exact = pattern.rise(pattern.swing_at(radius), bearing)
       expect atlas.shape(pattern).rise_at(Point.at(bearing, radius)).is_near(exact, 0.03)
+    }
+  }
+}
+
+// The fine patterns crowd together there, so the grid is at its worst.
+test "the grid agrees with the formula in the very middle too" {
+  atlas = Atlas()
+  for pattern in Pattern.all {
+    for step in 0..100 {
+      (bearing, radius) = (F64(step) * 2.4, F64(step) / 1000.0)
+      exact = pattern.rise(pattern.swing_at(radius), bearing)
+      expect atlas.shape(pattern).rise_at(Point.at(bearing, radius)).is_near(exact, 0.035)
     }
   }
 }
