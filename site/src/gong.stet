@@ -29,10 +29,18 @@ pub fn Gong.new(atlas: Atlas) -> Gong { Gong { atlas, levels: List.filled(Patter
 pub fn Gong.level(self, pattern: Pattern) -> F64 { @levels[Int(pattern)] }
 
 pub fn Gong.loudest(self) -> Pattern? {
+  claim (result is none) == not Pattern.all.any(pattern => @level(pattern) > 0.0)
+
   Pattern.all.filter(pattern => @level(pattern) > 0.0).max_by(pattern => @level(pattern))
 }
 
 pub fn Gong.shaking(self) -> Shaking {
+  // The grains feel every pattern that sounds, at its own level, and nothing else.
+  claim result.voices.size == Pattern.all.count(pattern => @level(pattern) > 0.0)
+  claim every i, pattern in Pattern.all.filter(pattern => @level(pattern) > 0.0) {
+    identical(result.voices[i], Voice { shape: @atlas.shape(pattern), level: @level(pattern) })
+  }
+
   sounding = Pattern.all.filter(pattern => @level(pattern) > 0.0)
   Shaking {
     voices: sounding.map(pattern => Voice { shape: @atlas.shape(pattern), level: @level(pattern) }),
@@ -89,6 +97,14 @@ fn Gong.driven_levels(self, rub: Rub, fingers: [Point]) -> List<F64> {
 
 // Left to themselves, the high notes die first.
 fn fading_rate(pattern: Pattern) -> F64 { 0.25 + 0.09 * pattern.wave_number }
+
+// `Pattern.all` runs from the lowest note to the highest.
+pub proof fn high_notes_fade_first(low: Pattern, high: Pattern) {
+  claim if Int(low) < Int(high) { 0.0 < fading_rate(low) < fading_rate(high) }
+
+  // The difference is plain to see: the highest note fades over twice as fast as the lowest.
+  claim fading_rate(:cake) > 2.0 * fading_rate(:bun)
+}
 
 pub fn Gong.ring(edit self, seconds: F64, rub: Rub?, fingers: [Point]) {
   targets = rub.map(bow => @driven_levels(bow, fingers)) else List.filled(@levels.size, 0.0)

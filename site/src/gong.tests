@@ -129,3 +129,105 @@ test "the pattern that the caption names is the one that sounds loudest" {
     expect gong.loudest() == favorite(atlas, notch, fingers)
   }
 }
+
+fn levels_of(gong: Gong) -> List<F64> { Pattern.all.map(pattern => gong.level(pattern)) }
+
+test "left to themselves, the notes fall silent from the highest to the lowest" {
+  var gong = Gong { ..Gong(Atlas()), levels: List.filled(Pattern.all.size, 1.0) }
+  ring_for(edit gong, 1, none, [])
+  levels = levels_of(gong)
+  expect every i in 1..levels.size { levels[i] < levels[i - 1] }
+  ring_for(edit gong, 3, none, [])
+  expect gong.level(:cake) == 0.0 and gong.level(:bun) > 0.05
+  ring_for(edit gong, 8, none, [])
+  expect gong.loudest() is none and gong.shaking().voices.is_empty()
+}
+
+test "a blow wakes each pattern by the square of its motion there" {
+  place = each(Point { x: 0.3, y: -0.6 }, Point { x: 0.3, y: 0.6 }, Point { x: -0.85, y: 0.1 })
+  var gong = Gong(Atlas())
+  gong.strike(place)
+  for pattern in Pattern.all {
+    expect gong.level(pattern).is_near(0.55 * exact_motion(pattern, place).pow(2.0), 0.02)
+  }
+}
+
+test "a steady rub holds every pattern at its share, and silences what was ringing before" {
+  atlas = Atlas()
+  var gong = Gong(atlas)
+  fingers = [Point { x: 0.2, y: -0.5 }]
+  for notch in 0..hands.notch_count {
+    gong.strike(Point { x: 0.3, y: 0.6 })
+    ring_for(edit gong, 2, Rub { notch, pressure: 0.5 }, fingers)
+    for i, share in rubbing.shares(contacts(atlas, notch, fingers)) {
+      expect levels_of(gong)[i].is_near(0.5 * F64(share) / 1e6, 1e-4)
+    }
+  }
+}
+
+test "the ringing keeps the same time, whatever the frame rate" {
+  rub = each(some(Rub { notch: 5, pressure: 0.8 }), none)
+  var slow = Gong(Atlas())
+  slow.strike(Point { x: 0.3, y: 0.6 })
+  var fast = copy slow
+  for _ in 0..4 { slow.ring(0.05, rub, [Point { x: 0.5 }]) }
+  for _ in 0..40 { fast.ring(0.005, rub, [Point { x: 0.5 }]) }
+  expect slow.loudest() is not none
+  for pattern in Pattern.all {
+    expect slow.level(pattern).is_near(fast.level(pattern), 1e-9)
+  }
+}
+
+type Percent = Int where 0 <= it <= 100
+type FrameMs = Int where 0 <= it <= 50
+data Spot { around: Percent, out: Percent }
+type Spots = List<Spot> where it.size <= 5
+type Move = rub(Notch, Percent, Spots, FrameMs) | ring_on(Spots, FrameMs) | strike(Spot)
+type Moves = List<Move> where it.size <= 12
+
+fn place_of(spot: Spot) -> Point {
+  Point.at(F64(spot.around) * pi / 50.0, F64(spot.out) / 100.0)
+}
+
+test "whatever is played, only the bow and the mallet add sound, and no finger ever does" (
+  moves: Moves,
+) {
+  var gong = Gong(Atlas())
+  for move in moves {
+    before = copy gong
+    match move {
+      :rub(notch, percent, fingers, ms) => {
+        pressure = F64(percent) / 100.0
+        gong.ring(F64(ms) / 1000.0, Rub { notch, pressure }, fingers.map(place_of))
+        for pattern in Pattern.all {
+          expect gong.level(pattern) <= max(before.level(pattern), pressure) + 1e-12
+        }
+      }
+      :ring_on(fingers, ms) => {
+        var untouched = copy gong
+        untouched.ring(F64(ms) / 1000.0, none, [])
+        gong.ring(F64(ms) / 1000.0, none, fingers.map(place_of))
+        for pattern in Pattern.all {
+          expect gong.level(pattern) <= untouched.level(pattern) <= before.level(pattern)
+        }
+      }
+      :strike(spot) => {
+        gong.strike(place_of(spot))
+        for pattern in Pattern.all { expect gong.level(pattern) >= before.level(pattern) }
+      }
+    }
+
+    expect levels_of(gong).all(level => 0.0 <= level <= 1.0) and 0.0 <= gong.shaking().jolt <= 1.0
+  }
+}
+
+test "the shaking of a struck gong counts every pattern that's ringing" {
+  var gong = Gong(Atlas())
+  gong.strike(Point { x: 0.3, y: 0.6 })
+  for step in 0..50 {
+    place = Point.at(F64(step) * 2.4, F64(step) / 49.0)
+    energy =
+      Pattern.all.sum(pattern => (gong.level(pattern) * exact_motion(pattern, place)).pow(2.0))
+    expect gong.shaking().at(place).is_near(energy.sqrt(), 0.01)
+  }
+}
