@@ -32,16 +32,29 @@ pub fn clock_time(notch: Notch) -> Text {
 pub data Finger { key id: Int, place: Point }
 
 pub type Hand { pub readonly fingers: List<Finger> = [], next_id: Int = 0 }
-  claim @fingers.size <= max_fingers
+  claim @fingers.size <= 5
   claim every finger in @fingers { finger.place.is_on_gong() }
+
+  // No two fingers have the same id.
+  claim every finger in @fingers { finger.id < @next_id }
+  claim every later in 0..@fingers.size {
+    every earlier in 0..later { @fingers[earlier].id < @fingers[later].id }
+  }
 
 pub fn Hand.new() -> Hand { Hand {} }
 
-pub fn Hand.places(self) -> List<Point> { @fingers.map(finger => finger.place) }
+pub fn Hand.places(self) -> List<Point> {
+  claim result.size == @fingers.size
+  claim every i, finger in @fingers { identical(result[i], finger.place) }
+
+  @fingers.map(finger => finger.place)
+}
 
 // Returns the new finger's id, or none if there's no finger to spare or no metal there.
 pub fn Hand.rest(edit self, place: Point) -> Int? {
-  claim (result is not none) == (old @fingers.size < max_fingers and place.is_on_gong())
+  claim (result is not none) == (old @fingers.size < 5 and place.is_on_gong())
+  claim if result is some(id) { identical(@fingers, old @fingers + [Finger { id, place }]) }
+  claim if result is none { identical(self, old self) }
 
   if @fingers.size == max_fingers or not place.is_on_gong() { return none }
   id = @next_id
@@ -52,14 +65,30 @@ pub fn Hand.rest(edit self, place: Point) -> Int? {
 
 // A finger that slides off the edge is lifted.
 pub fn Hand.slide(edit self, id: Int, place: Point) {
+  claim if place.is_on_gong() {
+    @fingers.size == old @fingers.size and every i, before in old @fingers {
+      identical(@fingers[i], if before.id == id { Finger { id, place } } else { before })
+    }
+  } else {
+    identical(@fingers, (old @fingers).filter(finger => finger.id != id))
+  }
+
   if not place.is_on_gong() { return @lift(id) }
   index = @fingers.find_where(finger => finger.id == id) else return
   @fingers[index].place = place
 }
 
-pub fn Hand.lift(edit self, id: Int) { @fingers.retain(finger => finger.id != id) }
+pub fn Hand.lift(edit self, id: Int) {
+  claim identical(@fingers, (old @fingers).filter(finger => finger.id != id))
 
-pub fn Hand.lift_all(edit self) { @fingers.clear() }
+  @fingers.retain(finger => finger.id != id)
+}
+
+pub fn Hand.lift_all(edit self) {
+  claim @fingers.is_empty()
+
+  @fingers.clear()
+}
 
 // The nearest finger, if its tip covers this place.
 pub fn Hand.finger_at(self, place: Point) -> Finger? {

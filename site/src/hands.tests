@@ -29,3 +29,15 @@ test "a finger keeps its id when another is lifted, and is lifted by sliding off
   hand.slide(1, Point { y: -1.2 })
   expect hand.fingers.is_empty()
 }
+
+test "a press goes to the nearer notch on either side" (notch: Notch) {
+  degrees = 15.0 * F64(notch) + each(-7.0, 7.0)
+  expect nearest_notch(Point.at(degrees * tau / 360.0, 0.95)) == notch
+}
+
+test "of two fingers that both cover a place, the nearer is taken" {
+  var hand = Hand()
+  _ = hand.rest(Point { x: 0.5 })
+  _ = hand.rest(Point { x: 0.6 })
+  expect hand.finger_at(Point { x: 0.54 })?.id == 0 and hand.finger_at(Point { x: 0.56 })?.id == 1
+}

@@ -25,3 +25,11 @@ expect Point { x: 0.0, y: -1.0 }.bearing() == 0.0
 expect Point.at(1.0, 2.0).bearing().is_near(1.0, 1e-12)
 expect Point { x: 3.0, y: 4.0 }.kept_within(2.5) == Point { x: 1.5, y: 2.0 }
 expect Point { x: 1.0, y: 0.0 }.is_on_gong() and not Point { x: 0.8, y: 0.8 }.is_on_gong()
+
+// Every claim about the metal and the cloth rests on this.
+test "the gong ends at a radius of 1, all the way round" {
+  for step in 0..63 {
+    bearing = F64(step) / 10.0
+    expect Point.at(bearing, 0.9999).is_on_gong() and not Point.at(bearing, 1.0001).is_on_gong()
+  }
+}
