@@ -16,7 +16,18 @@ const least_covered = 0.7
 // Cover is judged by square patches, this many to a radius.
 const patches_per_radius = 12.0
 
+spec fn is_on_gong(grain: Grain) -> Bool { grain.place.is_on_gong() }
+
+spec fn is_settled(grain: Grain, shape: Shape) -> Bool {
+  is_on_gong(grain) and shape.rise_at(grain.place).abs() < 0.25
+}
+
 pub fn is_drawn(grains: [Grain], shape: Shape, lines: [Stroke]) -> Bool {
+  // No figure goes in the book while over a quarter of the grains on the gong are off its lines.
+  claim if result {
+    4 * grains.count(grain => is_settled(grain, shape)) >= 3 * grains.count(is_on_gong)
+  }
+
   var on_gong = 0, settled = 0, patches = Set<Int>()
   for grain in grains {
     if grain.stage == :spilled { continue }

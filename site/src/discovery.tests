@@ -1,3 +1,4 @@
+import math { pi }
 import ./dice { Dice }
 import ./gong { Gong, Rub }
 import ./herd { Herd }
@@ -44,4 +45,44 @@ test "nine figures come from the bow alone, as the help says" {
   atlas = Atlas()
   favorites = List.filled_by(24, steps => gong.favorite(atlas, hands.notch_at(steps), []))
   expect Pattern.all.count(pattern => favorites.has(pattern)) == 9
+}
+
+fn grains_at(places: [Point]) -> List<Grain> {
+  var dice = Dice(7)
+  places.map(place => Grain(:salt, place, edit dice))
+}
+
+// Counts a hundred places along the bun's diagonals, an arm at a time.
+fn on_the_bun(count: Size) -> List<Point> {
+  List.filled_by(count, i => Point.at(F64(2 * (i / 25) + 1) * pi / 4.0, F64(i % 25) / 25.0 + 0.02))
+}
+
+fn draws_the_bun(places: [Point]) -> Bool {
+  shape = Shape(:bun)
+  is_drawn(grains_at(places), shape, still_lines(shape))
+}
+
+test "a figure needs four grains in five on its lines, not counting those that have spilled" {
+  (stray, spilled) = (Point { y: 0.7 }, Point { y: 1.1 })
+  expect draws_the_bun(on_the_bun(100) + List.filled(24, stray))
+  expect not draws_the_bun(on_the_bun(100) + List.filled(26, stray))
+  expect draws_the_bun(on_the_bun(100) + List.filled(500, spilled))
+}
+
+test "a figure needs grains on most of its lines" {
+  expect draws_the_bun(on_the_bun(85))
+  expect not draws_the_bun(on_the_bun(60))
+}
+
+test "a recipe asks for a finger only if the bow alone won't do, and keeps it off the rim" {
+  set_time_limit(2m)
+  atlas = Atlas()
+  by_bow = List.filled_by(24, steps => gong.favorite(atlas, hands.notch_at(steps), []))
+  for pattern in Pattern.all {
+    recipe = recipes.find(atlas, pattern) else panic("there's no recipe for {pattern.title}")
+    expect recipe.fingers.size == if by_bow.has(pattern) { 0 } else { 1 }
+
+    // The rim starts at 0.91, and the whole of the hint's ring has to be inside that.
+    expect recipe.fingers.all(place => place.length() + recipes.snapping_distance < 0.91)
+  }
 }
