@@ -2,10 +2,22 @@ import widgets/toasts
 import widgets/tooltips
 import ./book { Book }
 import ./controls { Controls }
+import ./collection
+import ./dinner
+import ./gong { Gong }
+import ./herd { Herd }
 import ./keys
 import ./options { Options }
 import ./speaker { BrowserSpeaker, Speaker }
 import ./stage { Stage }
+
+// The gong and the grains move on only through `dinner.advance`, whose claims say how.
+claim never uses Gong.ring except [dinner.advance]
+claim never uses Herd.advance except [dinner.advance]
+
+// Only the book is saved, and nothing is sent anywhere.
+claim never uses Storage.set except [collection.add]
+claim never uses network
 
 with Speaker = BrowserSpeaker {}
 

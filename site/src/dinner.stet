@@ -45,6 +45,23 @@ task lay_the_table {
 }
 
 pub fn advance(seconds: F64) {
+  // In every frame, the gong feels every finger, and the bow exactly while it's rubbing.
+  claim Gong.ring.calls.size == 1
+  claim before Gong.ring(_, elapsed, bow, fingers) {
+    held = Rub { notch: old @notch, pressure: F64(old @pressure) / 100.0 }
+    identical(elapsed, seconds)
+      and identical(fingers, (old @hand).places())
+      and identical(bow, if old @is_rubbing { some(held) } else { none })
+  }
+
+  // The grains then feel the gong's own shaking, for the same time.
+  claim Herd.advance.calls.size == 1
+  claim before Herd.advance(_, elapsed, felt) {
+    identical(elapsed, seconds) and last Gong.shaking returned now and identical(felt, now)
+  }
+
+  claim before Gong.shaking(_) { Gong.ring returned _ }
+
   rub = Rub { notch: @notch, pressure: F64(@pressure) / 100.0 }
   @plate.ring(seconds, if @is_rubbing { some(rub) } else { none }, @hand.places())
   @grains.advance(seconds, @plate.shaking(), edit @rolls)
@@ -82,6 +99,10 @@ pub fn lift_all_fingers() { @hand.lift_all() }
 
 // The hand that swings the mallet can't hold the bow as well.
 pub fn strike(place: Point) {
+  claim before Gong.strike(_, landing) { identical(landing, place) }
+  claim Gong.strike.calls.size == 1
+  claim not @is_rubbing
+
   lift_bow()
   @plate.strike(place)
   @blows.push(Ripple { middle: place })
@@ -89,6 +110,13 @@ pub fn strike(place: Point) {
 
 // Returns false if the jar was empty.
 pub fn pour_pinch(kind: Kind, place: Point) -> Bool {
+  claim before Herd.pour(_, poured, wanted, middle) {
+    poured == kind and wanted == tools.pinch(kind) and identical(middle, place)
+  }
+
+  claim result == ((old @grains).left_in_jar(kind) > 0)
+  claim Herd.pour.calls.size == if result { 1 } else { 0 }
+
   if @grains.left_in_jar(kind) == 0 {
     toasts.show("That jar is empty. Clear the grains away to refill it.")
     return false
@@ -100,6 +128,10 @@ pub fn pour_pinch(kind: Kind, place: Point) -> Bool {
 
 // Spreads all the grains over the gong again, or a new helping if there are none.
 pub fn scatter_afresh() {
+  claim if old @grains.poured > 0 {
+    @grains.poured == old @grains.poured and Herd.sweep_up.calls.size == 1
+  }
+
   if @grains.poured > 0 { return @grains.sweep_up(edit @rolls) }
   for kind in Kind.all { @grains.scatter(kind, tools.helping(kind), edit @rolls) }
 }

@@ -11,6 +11,16 @@ pub fn open_gong() -> BrowserTab {
   tab
 }
 
+// The gong has never sounded, and has no grains. A guest who wants less motion gets no first rub.
+pub fn open_bare_gong() -> BrowserTab {
+  tab = open_blank_tab()
+  tab.set_frame_rate(20)
+  tab.set_reduced_motion(true)
+  tab.visit("/")
+  tab.click("Clear away")
+  tab
+}
+
 pub fn pixel_at(tab: BrowserTab, x: F64, y: F64) -> (F64, F64) {
   side = tab.bounding_box(css(canvas)).width
   ((x / 1.22 + 1.0) * side / 2.0, (y / 1.22 + 1.0) * side / 2.0)

@@ -13,7 +13,7 @@ pub type Herd { pub readonly grains: List<Grain> = [], pub readonly poured: Int 
   claim @grains.size == @poured
 
   // No jar gives more than it holds.
-  claim every kind: Kind { @grains.count(grain => grain.kind == kind) <= kind.jar }
+  claim every kind in Kind.all { @grains.count(grain => grain.kind == kind) <= kind.jar }
 
   // No grain is ever lost, or turned into another kind.
   claim every method {
