@@ -1,5 +1,6 @@
 import test_tabs { BrowserTab, becomes_true, css, wait }
-import ./driving { open_gong, tap }
+import ./driving { open_bare_gong, open_gong, tap }
+import ./point { Point }
 
 with test_tabs
 
@@ -70,11 +71,27 @@ test "a lighter pressure sounds the pattern more softly" {
   expect tab.attribute(css("[data-tip='Star anise']"), "style") == "--glow: 0.3;"
 }
 
-test "the onion's entry shows its three rings" {
-  path = open_gong().attribute(css("[data-tip='Onion'] path"), "d") else ""
+// The ends of the strokes in an entry's drawing.
+fn drawing(tab: BrowserTab, title: Str) -> List<Point> {
+  path = tab.attribute(css("[data-tip='{title}'] path"), "d") else ""
   numbers =
     path.replace("M", " ").replace("L", " ").words().list().filter_map(word => word.to_float())
-  radii = numbers.chunks(2).map(pair => pair[0].hypot(pair[1]))
+  numbers.chunks(2).map(pair => Point { x: pair[0], y: pair[1] })
+}
+
+test "each entry shows its own pattern's still lines, the right way up" {
+  tab = open_bare_gong()
+  for pattern in Pattern.all {
+    ends = drawing(tab, pattern.title)
+    expect ends.size > 100
+    for run in ends.chunks(10) {
+      expect pattern.rise(pattern.swing_at(run[0].length()), run[0].bearing()).abs() < 0.07
+    }
+  }
+}
+
+test "the onion's entry shows its three rings" {
+  radii = drawing(open_gong(), "Onion").map(end => end.length())
   rings = [0.248, 0.569, 0.892]
   expect radii.all(radius => rings.any(ring => radius.is_near(ring, 0.005)))
   expect rings.all(ring => radii.any(radius => radius.is_near(ring, 0.005)))

@@ -48,15 +48,3 @@ pub fn svg_path(strokes: [Stroke]) -> Text {
 }
 
 fn coordinates(place: Point) -> Text { "{place.x.to_fixed(3)} {place.y.to_fixed(3)}" }
-
-test "the onion's outline is three whole rings, at the zeros of J0" {
-  strokes = still_lines(Shape(:onion))
-  radii = [2.4048 / 9.7, 5.5201 / 9.7, 8.6537 / 9.7]
-  expect strokes.all(stroke => radii.any(radius => stroke.from.length().is_near(radius, 0.003)))
-  expect strokes
-    .sum(stroke => stroke.from.distance_to(stroke.to))
-    .is_near(6.283 * radii.sum(), 0.05)
-}
-
-expect svg_path([Stroke { from: Point { x: 0.5 }, to: Point { y: -1.0 } }])
-  == "M0.500 0.000L0.000 -1.000"

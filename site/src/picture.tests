@@ -1,5 +1,10 @@
 import test_tabs { BrowserTab, wait }
-import ./driving { color, open_gong, tap }
+import ./driving { color, open_bare_gong, open_gong, point, tap }
+import ./grain { Kind }
+import ./outline
+import ./patterns { Pattern }
+import ./point as geometry { Point }
+import ./shape { Shape }
 
 with test_tabs
 
@@ -64,4 +69,124 @@ test "a hint chalks the figure's own lines on the gong" {
   for far in [0.2, 0.4, 0.6] {
     expect color(tab, far, far).b > 110 and color(tab, far, 0.0).b < 110
   }
+}
+
+fn upside_down(place: Point) -> Point { Point { x: place.x, y: -place.y } }
+
+// About twenty places on a pattern's still lines, each of whose mirror images is well off them.
+fn lopsided_places(pattern: Pattern) -> List<Point> {
+  shape = Shape(pattern)
+  places = outline.still_lines(shape)
+    .map(stroke => stroke.from)
+    .filter(place => place.length() < 0.85 and shape.rise_at(upside_down(place)).abs() > 0.5)
+  places.chunks(places.size / 20).map(run => run[0])
+}
+
+test "the star anise is painted the right way up" {
+  set_time_limit(2m)
+  tab = open_gong()
+  wait(4s)
+  places = lopsided_places(:anise)
+  expect 2 * places.count(place => has_grain(tab, place.x, place.y)) > places.size
+  expect places.count(place => has_grain(tab, place.x, -place.y)) <= 1
+}
+
+test "a hint's lines, and the red of the shaking, are the right way up" {
+  tab = open_bare_gong()
+  places = lopsided_places(:anise)
+  tab.click("Star anise")
+  wait(100ms)
+  expect 2 * places.count(place => color(tab, place.x, place.y).b > 120) > places.size
+  expect places.all(place => color(tab, place.x, -place.y).b <= 120)
+
+  tab.click("Put away")
+  tab.click("Rub the rim")
+  wait(1s)
+  bare = places.map(place => (color(tab, place.x, place.y), color(tab, place.x, -place.y)))
+  tab.click("Show the shaking")
+  wait(100ms)
+  for i, place in places {
+    expect color(tab, place.x, place.y).g > bare[i].0.g - 15
+    expect color(tab, place.x, -place.y).g < bare[i].1.g - 20
+  }
+}
+
+// Salt is white, a poppy seed is blue-black, and a peppercorn is dark brown.
+fn kind_at(tab: BrowserTab, x: F64, y: F64) -> Kind? {
+  pixel = color(tab, x, y)
+  if pixel.b > 200 { return :salt }
+  if pixel.r >= 100 { return none }
+  if pixel.b > pixel.r { :poppy } else { :pepper }
+}
+
+// What's painted at nine pixels within a pour's reach of a place.
+fn kinds_around(tab: BrowserTab, x: F64, y: F64) -> List<Kind> {
+  steps = [-0.02, 0.0, 0.02]
+  steps.flat_map(right => steps.filter_map(down => kind_at(tab, x + right, y + down)))
+}
+
+test "each jar leaves a heap of its own color where it's held, and wherever it's carried" {
+  (jar, kind) = each(("Poppy", Kind.poppy), ("Salt", Kind.salt), ("Pepper", Kind.pepper))
+  tab = open_bare_gong()
+  tab.click(jar)
+  point(tab, 0.5, -0.3)
+  tab.pointer_down()
+  wait(1500ms)
+  point(tab, -0.2, 0.7)
+  wait(1500ms)
+  tab.pointer_up()
+  for (x, y) in [(0.5, -0.3), (-0.2, 0.7)] {
+    expect kinds_around(tab, x, y).count(seen => seen == kind) >= 6
+    for (other_x, other_y) in [(-x, y), (x, -y), (-x, -y), (y, x)] {
+      expect kinds_around(tab, other_x, other_y).is_empty()
+    }
+  }
+}
+
+test "poppy seeds that miss the gong show blue on the cloth, where they fell" {
+  tab = open_bare_gong()
+  tab.click("Poppy")
+  point(tab, 0.0, 0.0)
+  tab.pointer_down()
+  point(tab, -0.8, 0.8)
+  wait(1500ms)
+  tab.pointer_up()
+  expect color(tab, -0.8, 0.8).b > 150 and color(tab, -0.8, -0.8).b < 60
+}
+
+test "all five fingers are painted where they rest" {
+  tab = open_bare_gong()
+  places = [(-0.7, -0.3), (-0.4, -0.6), (0.1, -0.7), (0.5, -0.4), (0.7, 0.1)]
+  for (x, y) in places { tap(tab, x, y) }
+  wait(100ms)
+  expect places.all(((x, y)) => color(tab, x, y).b > 230)
+  tab.click("Lift fingers")
+  wait(100ms)
+  expect places.all(((x, y)) => color(tab, x, y).b < 150)
+}
+
+test "the bow is painted at the top for 12 o’clock, and at the bottom for 6" {
+  tab = open_bare_gong()
+  y = each(-1.022, 1.022)
+  tap(tab, 0.0, y)
+  wait(500ms)
+  expect color(tab, 0.12, y).b > 150 and color(tab, 0.12, -y).b < 60
+}
+
+// The blue of twelve pixels in a row, from a place to 0.3 on its right.
+fn blues_beside(tab: BrowserTab, x: F64, y: F64) -> List<Int> {
+  List.filled_by(12, i => color(tab, x + 0.025 * F64(i + 1), y).b)
+}
+
+test "a blow's ripples spread from where the mallet lands, and then go" {
+  tab = open_bare_gong()
+  tab.click("Mallet")
+  wait(100ms)
+  (near, mirrored) = (blues_beside(tab, 0.4, -0.4), blues_beside(tab, 0.4, 0.4))
+  tap(tab, 0.4, -0.4)
+  wait(100ms)
+  expect blues_beside(tab, 0.4, -0.4).sum() > near.sum() + 100
+  expect blues_beside(tab, 0.4, 0.4) == mirrored
+  wait(600ms)
+  expect blues_beside(tab, 0.4, -0.4) == near
 }
