@@ -96,3 +96,28 @@ test "the onion's entry shows its three rings" {
   expect radii.all(radius => rings.any(ring => radius.is_near(ring, 0.005)))
   expect rings.all(ring => radii.any(radius => radius.is_near(ring, 0.005)))
 }
+
+test "a book that can't be read starts empty, and is filled again" {
+  set_time_limit(2m)
+  tab = open_gong()
+  tab.store(:local, "figures", `{"drawn":7`)
+  expect progress(tab) == "0 of 20 drawn"
+  expect becomes_true(4s, () => progress(tab) == "1 of 20 drawn")
+}
+
+test "a new figure joins those that another tab has just saved" {
+  set_time_limit(2m)
+  tab = open_gong()
+  tab.store(:local, "figures", `{"drawn":["onion"]}`, is_heard: false)
+  expect becomes_true(4s, () => progress(tab) == "2 of 20 drawn")
+  expect tab.stored(:local, "figures") == `{"drawn":["onion","anise"]}`
+}
+
+test "a pattern that sounds too softly to gather the grains doesn't go in the book" {
+  tab = open_bare_gong()
+  tab.click("Scatter afresh")
+  tab.type("Pressure", "5")
+  tab.click("Rub the rim")
+  wait(2s)
+  expect progress(tab) == "0 of 20 drawn"
+}

@@ -1,5 +1,5 @@
 import test_tabs { css, wait }
-import ./driving { canvas, color, open_gong, pixel_at, point, status, tap }
+import ./driving { canvas, color, open_bare_gong, open_gong, pixel_at, point, status, tally, tap }
 
 with test_tabs
 
@@ -85,4 +85,70 @@ test "two touches work at once, and an interruption lifts neither" {
   tab.finger_move(css(canvas), to_x, to_y, finger: 1)
   tab.cancel_touch()
   expect status(tab) == "Rubbing at 3 o’clock with 1 finger down: Hot cross bun, 111 Hz"
+}
+
+test "the rim is the bow's with any tool in hand, and the face just inside it is the tool's" {
+  tab = open_bare_gong()
+  tab.click("Salt")
+  tap(tab, -0.93, 0.0)
+  expect status(tab).starts_with("Rubbing at 9 o’clock") and tally(tab)[2] == 0
+  tap(tab, 0.89, 0.0)
+  expect status(tab).starts_with("Rubbing at 9 o’clock") and tally(tab)[2] == 60
+}
+
+test "a tap that wobbles still lifts a finger, and a jar pours over one without lifting it" {
+  tab = open_bare_gong()
+  tap(tab, 0.3, 0.3)
+  tab.click("Salt")
+  tap(tab, 0.3, 0.3)
+  expect tab.is_enabled("Lift fingers") and tally(tab) == [60, 0, 60]
+  tab.click("Finger")
+  point(tab, 0.3, 0.3)
+  tab.pointer_down()
+  point(tab, 0.315, 0.3)
+  tab.pointer_up()
+  expect tab.is_disabled("Lift fingers")
+}
+
+test "a right click does nothing" {
+  tab = open_bare_gong()
+  tab.right_click(css(canvas))
+  expect tab.is_disabled("Lift fingers")
+  tab.click(css(canvas))
+  expect tab.is_enabled("Lift fingers")
+}
+
+test "two touches drag two fingers at once, and each keeps its own when the other slides off" {
+  tab = open_bare_gong()
+  for (finger, x) in [(1, -0.5), (2, 0.5)] {
+    (left, top) = pixel_at(tab, x, 0.0)
+    tab.finger_down(css(canvas), left, top, finger: finger)
+  }
+
+  for (finger, x, y) in [(2, 0.5, 0.4), (1, -1.1, 0.0), (2, 0.2, -0.6), (1, -0.5, 0.0)] {
+    (left, top) = pixel_at(tab, x, y)
+    tab.finger_move(css(canvas), left, top, finger: finger)
+  }
+
+  wait(100ms)
+  expect color(tab, 0.2, -0.6).b > 230
+  expect color(tab, -0.5, 0.0).b < 150 and color(tab, 0.5, 0.4).b < 150
+}
+
+test "two touches that empty one jar between them pour just what it held" {
+  tab = open_bare_gong()
+  tab.click("Pepper")
+  for (finger, x) in [(1, -0.5), (2, 0.5)] {
+    (left, top) = pixel_at(tab, x, 0.0)
+    tab.finger_down(css(canvas), left, top, finger: finger)
+  }
+
+  wait(520ms)
+  expect tally(tab) == [22, 0, 22]
+  wait(2s)
+  expect tally(tab) == [90, 0, 90]
+  tab.finger_up(finger: 1)
+  tab.finger_up(finger: 2)
+  tap(tab, 0.0, 0.5)
+  expect tally(tab) == [90, 0, 90]
 }

@@ -1,5 +1,5 @@
 import test_tabs { css, wait }
-import ./driving { canvas, color, open_gong, status, tally }
+import ./driving { canvas, color, open_bare_gong, open_gong, status, tally, tap }
 
 with test_tabs
 
@@ -46,4 +46,38 @@ test "the help lists the keys, and keeps them from the gong while it's open" {
   tab.press("]")
   tab.press("escape")
   expect tab.count(css("dialog")) == 0 and status(tab).starts_with("Rubbing at half past 2")
+}
+
+test "the number keys pick the tools in order" {
+  tab = open_bare_gong()
+  for (key, tool) in [
+    ("2", "Mallet"), ("3", "Poppy"), ("4", "Salt"), ("5", "Pepper"), ("1", "Finger"),
+  ] {
+    tab.press(key)
+    expect tab.texts(css(".tools [aria-pressed='true']")) == [tool]
+  }
+}
+
+test "L lifts the fingers, S scatters, and M turns the sound on" {
+  tab = open_bare_gong()
+  tap(tab, 0.3, 0.3)
+  expect tab.is_enabled("Lift fingers") and not tab.is_checked("Sound")
+  tab.press("l")
+  expect tab.is_disabled("Lift fingers")
+  tab.press("s")
+  expect tally(tab) == [10_024, 0, 10_024]
+  tab.press("m")
+  expect tab.is_checked("Sound")
+}
+
+test "the cursor's ring goes right and down, and is hidden by a press of the pointer" {
+  tab = open_bare_gong()
+  tab.focus(css(canvas))
+  for _ in 0..10 { tab.press("right") }
+  for _ in 0..5 { tab.press("down") }
+  wait(100ms)
+  expect color(tab, 0.47, 0.2).b > 180 and color(tab, 0.47, -0.2).b < 150
+  tap(tab, -1.0, 0.0)
+  wait(100ms)
+  expect color(tab, 0.47, 0.2).b < 150
 }

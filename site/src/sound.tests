@@ -1,5 +1,5 @@
 import test_tabs { wait }
-import ./driving { open_gong, tap }
+import ./driving { open_bare_gong, open_gong, tap }
 
 data Listener {}
 
@@ -48,4 +48,17 @@ test "the real speaker can be turned on, off and on again" with test_tabs {
   }
 
   expect tab.is_checked("Sound")
+}
+
+test "each note is as loud as its pattern, and fades with it"
+    with test_tabs, Speaker = Listener {} {
+  tab = open_bare_gong()
+  tab.click("Sound")
+  tab.type("Pressure", "40")
+  tap(tab, 1.0, 0.0)
+  wait(1s)
+  expect heard(0.39) == ["111"] and heard(0.41).is_empty()
+  tab.click("Lift the bow")
+  wait(1s)
+  expect heard(0.2) == ["111"] and heard(0.26).is_empty()
 }
