@@ -1,5 +1,5 @@
 import test_tabs { becomes_true, css, wait }
-import ./driving { color, open_gong, status, tap }
+import ./driving { color, open_bare_gong, open_gong, status, tap }
 import ./shape { Atlas }
 import ./hands
 
@@ -46,4 +46,17 @@ test "asking again puts a hint away" {
   expect tab.count(css(".hint")) == 1
   tab.click("Onion")
   expect tab.count(css(".hint")) == 0
+}
+
+test "a hint's rings are painted where the recipe puts the bow and the finger" {
+  steps = recipes.find(Atlas(), :cake) else panic("every pattern has a recipe")
+  tab = open_bare_gong()
+  tab.click("Wedding cake")
+  wait(100ms)
+
+  // A ring is filled with dark green, which shows just above its label.
+  for place in [hands.spot_of(steps.notch), steps.fingers[0]] {
+    pixel = color(tab, place.x, place.y - 0.05)
+    expect pixel.r < 60 and pixel.a > 200 and pixel.g > 30
+  }
 }
