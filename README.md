@@ -32,29 +32,66 @@ Given how much each pattern moves at the bow and under the fingers, these are pr
 
 - A pattern that moves no less at the bow than another, and no more under the fingers, is driven at
   least as hard. If it's better on either count, the other gets no more than 6% of full drive.
+- Otherwise the fingers count double. The pattern that then comes out best is driven hardest, unless
+  it's choked too, and any that trails it gets no more than 6%.
 - A pattern gets nothing if it's still at the bow, or moves half as much under the fingers as there.
 - While the fingers leave any pattern a clear margin, some pattern is driven in full.
 
-Working out how much a pattern moves at a place is only tested, against its formula. So is the
-way that the ringing follows the drive, fades, and is woken by the mallet and killed by a finger.
+It's also proved that each pattern is measured at the bow's notch and under every finger, that the
+favorite is one that comes out best, and that a later pattern in the book has a higher rate of
+fading than an earlier one (`gong.stet`).
+
+Where each notch is, how much a pattern moves at one place, and rounding that to millionths are only
+tested. So is the ringing itself: that it follows the drive, fades with the high notes first, and is
+woken by the mallet and killed by a finger.
 
 **A grain hops only when the shaking beneath it is strong enough.** Each grain has its own
-threshold. It's proved that in every step a resting grain takes off if the shaking at its place is
-beyond that, and otherwise doesn't change at all, and that no resting grain stirs while no pattern
-sounds (`grain.stet`, `herd.stet`). Working out the shaking is only tested, and so is the hop
-itself: that it ends, and that hops bring the grains to the still lines.
+threshold. These are proved (`grain.stet`, `herd.stet`, `gong.stet`):
+
+- In every step a resting grain takes off if the shaking at its place is beyond its threshold, and
+  otherwise doesn't change at all. Pouring and scattering never start a hop.
+- The shaking is made of just the patterns that sound, each at its own level, and no resting grain
+  stirs while there are none.
+- A step that's given to a hopping grain counts against the hop's time, and ends the hop once that
+  has run out.
+
+Adding those patterns up at a place is only tested. It's also only tested that every hop in a herd
+does end, how far it goes, and that hops bring the grains to the still lines.
 
 **Grains on the plate and grains spilled always total those poured.** It's proved that this holds
-for every herd, whatever is done to it, and for the tally that's made from one. It's also proved
-that a grain counts as spilled exactly when it's off the metal, that shaking and scattering afresh
-neither add nor lose a grain, and that shaking never brings a spilled one back.
+for every herd, whatever is done to it, and for the tally that's made from one. These are proved too:
 
-It's proved too that at most five fingers rest on the gong, and all of them on the metal
-(`hands.stet`).
+- A grain counts as spilled exactly when it's off the metal, and shaking never brings it back.
+- Shaking and scattering afresh neither add nor lose a grain, and no grain changes its kind.
+- A pour adds as many of its kind as were asked for, or as the jar still holds, and leaves the other
+  grains alone. No jar gives more than it holds.
 
-Everything else is only tested. That includes the gestures, the keys, the book, the hints, that
-every figure can be drawn, and that the page shows the right tally and the right picture. The tests
-check which notes are sent to the speaker, but nobody has listened to them.
+Where the metal ends, where poured grains land, and that scattering afresh leaves none on the cloth
+are only tested.
+
+**The fingers.** It's proved that at most five rest on the gong, all of them on the metal, and that
+resting, sliding or lifting one does just that, and leaves the others alone (`hands.stet`).
+
+**The book.** It's proved that a figure isn't judged to be drawn while over a quarter of the grains
+on the gong are off its lines (`discovery.stet`). The exact shares that it needs, that its lines have
+to be covered, and that it then goes in the book are only tested.
+
+**The page hands those rules the right things.** These are proved (`dinner.stet`), assuming that
+Stet's experimental model of a page is right:
+
+- In each step the gong feels every finger, and feels the bow at its notch and pressure exactly
+  while it's rubbing. The grains are then shaken once, for the same time.
+- A blow lifts the bow, and strikes the gong once at the place that it's given. A jar that isn't
+  empty pours one pinch, of the kind and at the place that it's given.
+
+The compiler checks that nothing else steps the gong or the grains, that only adding a figure writes
+to the browser's local storage, and that the page sends nothing (`app.stet`).
+
+Everything else is only tested. That includes turning a press or a key into a place, the length of a
+step, the hints, that every figure can be drawn, and that the page shows the right tally, caption
+and picture. The tests read lopsided figures and heaps back from the canvas, so a mirror image
+fails them. Nothing checks how high a hop is painted, or what a saved picture shows. The tests check
+which notes are sent to the speaker and how loudly, but nobody has listened to them.
 
 ## What's simplified
 
