@@ -121,3 +121,14 @@ test "a pattern that sounds too softly to gather the grains doesn't go in the bo
   wait(2s)
   expect progress(tab) == "0 of 20 drawn"
 }
+
+test "a figure that there was no room to save is saved once there is" {
+  set_time_limit(2m)
+  tab = open_gong()
+  tab.set_storage_full(true)
+  expect becomes_true(4s, () => progress(tab) == "1 of 20 drawn")
+  tab.set_storage_full(false)
+  wait(1s)
+  tab.reload()
+  expect progress(tab) == "1 of 20 drawn"
+}
