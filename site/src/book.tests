@@ -1,4 +1,4 @@
-import test_tabs { BrowserTab, becomes_true, css, wait }
+import test_tabs { BrowserTab, TabStorageArea, becomes_true, css, wait }
 import ./driving { open_bare_gong, open_gong, tap }
 import ./point { Point }
 
@@ -131,4 +131,34 @@ test "a figure that there was no room to save is saved once there is" {
   wait(1s)
   tab.reload()
   expect progress(tab) == "1 of 20 drawn"
+}
+
+type Mishap = crash | full_storage | stale_tab | damage
+
+// Replaces the book wherever the page has saved it.
+fn overwrite(tab: BrowserTab, text: Str) {
+  for area in [TabStorageArea.local, :unsent] {
+    for key in tab.stored_keys(area) { tab.store(area, key, text) }
+  }
+}
+
+test "a figure that has gone in the book is there at the next visit, whatever befalls the save" {
+  set_time_limit(3m)
+  mishap = each(Mishap.all)
+  tab = open_gong()
+  tab.set_storage_full(mishap == :full_storage)
+  expect becomes_true(4s, () => tab.count("Star anise, drawn") == 1)
+  tab.click("Clear away")
+  match mishap {
+    // A browser that's killed forgets its latest writes to this area.
+    :crash => for key in tab.stored_keys(:local) { tab.store(:local, key, none, is_heard: false) }
+    :full_storage => tab.set_storage_full(false)
+    :stale_tab => overwrite(tab, `{"drawn":["onion"]}`)
+    :damage => overwrite(tab, `{"drawn":7`)
+  }
+
+  if mishap != :crash { wait(1s) }
+  tab.reload()
+  expect tab.count("Star anise, drawn") == 1
+  expect progress(tab) == if mishap == :stale_tab { "2 of 20 drawn" } else { "1 of 20 drawn" }
 }
