@@ -21,8 +21,11 @@ Chromium.
 - Sound is off until you turn it on. "How it works" lists the keys, which can do all of this too.
 
 A figure goes in the book once most of the grains are on its lines, and most of its lines have
-grains. The book is kept in the browser, and nothing else is. "Scatter afresh" sprinkles every grain
-over the gong again, spilled ones too. "Clear away" refills the jars, and starts the count from zero.
+grains. The book is kept in the browser, and nothing else is. If a save fails, the page says so, and
+tries again for as long as it's open.
+
+"Scatter afresh" sprinkles every grain over the gong again, spilled ones too. "Clear away" refills
+the jars, and starts the count from zero.
 
 ## The rules
 
@@ -74,7 +77,9 @@ resting, sliding or lifting one does just that, and leaves the others alone (`ha
 
 **The book.** It's proved that a figure isn't judged to be drawn while over a quarter of the grains
 on the gong are off its lines (`discovery.stet`). The exact shares that it needs, that its lines have
-to be covered, and that it then goes in the book are only tested.
+to be covered, and that it then goes in the book are only tested. It's proved that adding figures
+to a saved book drops none (`collection.stet`). That the book outlasts a crash, a failed save and
+another tab's save is only tested.
 
 **The page hands those rules the right things.** These are proved (`dinner.stet`), assuming that
 Stet's experimental model of a page is right:
@@ -84,8 +89,8 @@ Stet's experimental model of a page is right:
 - A blow lifts the bow, and strikes the gong once at the place that it's given. A jar that isn't
   empty pours one pinch, of the kind and at the place that it's given.
 
-The compiler checks that nothing else steps the gong or the grains, that only adding a figure writes
-to the browser's local storage, and that the page sends nothing (`app.stet`).
+The compiler checks that nothing else steps the gong or the grains, that only saving the book writes
+to the browser's storage, and that the page sends nothing (`app.stet`).
 
 Everything else is only tested. That includes turning a press or a key into a place, the length of a
 step, the hints, that every figure can be drawn, and that the page shows the right tally, caption

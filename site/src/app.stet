@@ -16,7 +16,7 @@ claim never uses Gong.ring except [dinner.advance]
 claim never uses Herd.advance except [dinner.advance]
 
 // Only the book is saved, and nothing is sent anywhere.
-claim never uses Storage.set except [collection.add]
+claim never uses Storage.set except [collection.save]
 claim never uses network
 
 with Speaker = BrowserSpeaker {}

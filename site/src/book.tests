@@ -19,7 +19,7 @@ test "a figure goes in the book once the grains have drawn it, and stays there" 
   tab.reload()
   wait(3s)
   expect progress(tab) == "1 of 20 drawn"
-  expect tab.stored(:local, "figures") == `{"drawn":["anise"]}`
+  expect tab.stored(:unsent, "figures") == `{"drawn":["anise"]}`
 }
 
 test "nothing is drawn without grains" {
@@ -32,7 +32,7 @@ test "nothing is drawn without grains" {
 test "the last figure completes the book, and names from another version are ignored" {
   tab = open_gong()
   others = Pattern.all.filter(pattern => pattern != :anise).map(pattern => pattern.name)
-  tab.store(:local, "figures", `{"drawn":["trifle","` + others.join(`","`) + `"]}`)
+  tab.store(:unsent, "figures", `{"drawn":["trifle","` + others.join(`","`) + `"]}`)
   expect progress(tab) == "19 of 20 drawn"
   expect becomes_true(4s, () => tab.is_visible("Star anise completes your book. Dinner is served!"))
 }
@@ -100,7 +100,7 @@ test "the onion's entry shows its three rings" {
 test "a book that can't be read starts empty, and is filled again" {
   set_time_limit(2m)
   tab = open_gong()
-  tab.store(:local, "figures", `{"drawn":7`)
+  tab.store(:unsent, "figures", `{"drawn":7`)
   expect progress(tab) == "0 of 20 drawn"
   expect becomes_true(4s, () => progress(tab) == "1 of 20 drawn")
 }
@@ -108,9 +108,9 @@ test "a book that can't be read starts empty, and is filled again" {
 test "a new figure joins those that another tab has just saved" {
   set_time_limit(2m)
   tab = open_gong()
-  tab.store(:local, "figures", `{"drawn":["onion"]}`, is_heard: false)
+  tab.store(:unsent, "figures", `{"drawn":["onion"]}`, is_heard: false)
   expect becomes_true(4s, () => progress(tab) == "2 of 20 drawn")
-  expect tab.stored(:local, "figures") == `{"drawn":["onion","anise"]}`
+  expect tab.stored(:unsent, "figures") == `{"drawn":["onion","anise"]}`
 }
 
 test "a pattern that sounds too softly to gather the grains doesn't go in the book" {
@@ -154,11 +154,42 @@ test "a figure that has gone in the book is there at the next visit, whatever be
     :crash => for key in tab.stored_keys(:local) { tab.store(:local, key, none, is_heard: false) }
     :full_storage => tab.set_storage_full(false)
     :stale_tab => overwrite(tab, `{"drawn":["onion"]}`)
-    :damage => overwrite(tab, `{"drawn":7`)
+    :damage => {
+      // A newer version may have written this, so it's left alone until there's a figure to add.
+      overwrite(tab, `{"drawn":7`)
+      for label in ["Scatter afresh", "Onion", "Set it up for me"] { tab.click(label) }
+      expect becomes_true(6s, () => tab.count("Onion, drawn") == 1)
+    }
   }
 
   if mishap != :crash { wait(1s) }
   tab.reload()
   expect tab.count("Star anise, drawn") == 1
-  expect progress(tab) == if mishap == :stale_tab { "2 of 20 drawn" } else { "1 of 20 drawn" }
+  expect progress(tab)
+    == if mishap is :stale_tab | :damage { "2 of 20 drawn" } else { "1 of 20 drawn" }
+}
+
+test "a book from an earlier version is kept, and new figures join it" {
+  set_time_limit(2m)
+  tab = open_gong()
+  tab.store(:local, "figures", `{"drawn":["onion","bun"]}`)
+  tab.reload()
+  expect progress(tab) == "2 of 20 drawn"
+  expect becomes_true(4s, () => progress(tab) == "3 of 20 drawn")
+  tab.reload()
+  expect progress(tab) == "3 of 20 drawn"
+  expect tab.stored(:local, "figures") == `{"drawn":["onion","bun"]}`
+}
+
+test "the notice of a failed save stays dismissed while the page tries again" {
+  set_time_limit(2m)
+  tab = open_gong()
+  tab.set_storage_full(true)
+  notice = "Your changes couldn't be saved on this device."
+  expect becomes_true(4s, () => tab.screen().contains(notice))
+  tab.click("Clear away")
+  wait(4s)
+  tab.click("Dismiss")
+  wait(1s)
+  expect not tab.screen().contains(notice)
 }

@@ -13,9 +13,27 @@ const time_between_looks = 400ms
 data Saved { drawn: List<Text> = [] }
 Saved is Json
 
-live saved = storage.slot("figures", Saved {})
+fn Saved.include(edit self, names: [Text]) {
+  // Saving never takes a figure out of the book, even one that this version doesn't know.
+  claim every name in old @drawn { @drawn.has(name) }
+  claim every name in names { @drawn.has(name) }
 
-pub live drawn = Pattern.all.filter(pattern => @saved.value.drawn.has(pattern.name))
+  @drawn += names.filter(name => not @drawn.has(name))
+}
+
+// A browser that's killed forgets its latest saves, except in this area.
+live saved = storage.slot("figures", Saved {}, area: :unsent)
+
+// Earlier versions of the page kept the book here. It's only read.
+live inherited = storage.slot("figures", Saved {})
+
+// A save can fail, or be undone by another tab, so this visit's figures are remembered too.
+var earned: List<Text> = []
+
+live names = @inherited.value.drawn + @saved.value.drawn + @earned
+live is_saved = not @saved.has_failed and @earned.all(name => @saved.value.drawn.has(name))
+
+pub live drawn = Pattern.all.filter(pattern => @names.has(pattern.name))
 
 // In the order of `Pattern.all`.
 pub live outlines = Pattern.all.map(pattern => outline.still_lines(dinner.atlas.shape(pattern)))
@@ -23,6 +41,7 @@ pub live outlines = Pattern.all.map(pattern => outline.still_lines(dinner.atlas.
 task watch_for_figures {
   loop {
     await sleep(time_between_looks)
+    if not @is_saved { save() }
     pattern = dinner.plate.loudest() else continue
     if @drawn.has(pattern) { continue }
     lines = @outlines[Int(pattern)]
@@ -31,10 +50,16 @@ task watch_for_figures {
 }
 
 fn add(pattern: Pattern) {
-  @saved.change(it => it.drawn.push(pattern.name))
+  @earned.push(pattern.name)
+  save()
   if @drawn.size == Pattern.all.size {
     toasts.show("{pattern.title} completes your book. Dinner is served!", kind: :success)
   } else {
     toasts.show("{pattern.title} is in your book.", kind: :success, duration: 3s)
   }
+}
+
+fn save() {
+  latest = copy @earned
+  @saved.change(it => it.include(latest))
 }

@@ -64,5 +64,6 @@ test "only the book is kept between visits" {
   tab.click("Show the shaking")
   tab.click("Salt")
   wait(3s)
-  expect tab.stored_keys(:local) == ["figures"] and tab.stored_keys(:session).is_empty()
+  expect tab.stored_keys(:unsent) == ["figures"]
+  expect tab.stored_keys(:local).is_empty() and tab.stored_keys(:session).is_empty()
 }
