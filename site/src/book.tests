@@ -193,3 +193,11 @@ test "the notice of a failed save stays dismissed while the page tries again" {
   wait(1s)
   expect not tab.screen().contains(notice)
 }
+
+test "a finger on the pie's own still line doesn't cross it out, though the bow misses it" {
+  tab = open_bare_gong()
+  tap(tab, 1.0, 0.0)
+  tap(tab, 0.7, 0.003)
+  expect tab.count(css(".killed[data-tip='Hot cross bun']")) == 1
+  expect tab.count(css(".killed[data-tip='Sliced pie']")) == 0
+}
