@@ -50,7 +50,6 @@ view Hint(pattern: Pattern) {
 view Entry(pattern: Pattern) {
   live path = outline.svg_path(collection.outlines[Int(pattern)])
   live contact = dinner.contacts[Int(pattern)]
-  live is_killed = @contact.under_fingers > 0 and @contact.favor() <= 0
   live favor_percent = (100 * @contact.favor() / greatest_favor).clamp(0, 100)
   live is_drawn = collection.drawn.has(pattern)
 
@@ -60,7 +59,7 @@ view Entry(pattern: Pattern) {
   <button
     class="plain entry"
     class.drawn={@is_drawn}
-    class.killed={@is_killed}
+    class.killed={@contact.is_killed()}
     aria-label={if @is_drawn { "{pattern.title}, drawn" } else { "{pattern.title}" }}
     aria-pressed={hint.wanted == pattern}
     on.click={hint.toggle(pattern)}

@@ -1,4 +1,5 @@
 import math { pi }
+import ./outline
 
 fn ring_for(edit gong: Gong, seconds: Int, rub: Rub?, fingers: [Point]) {
   for _ in 0..seconds * 20 { gong.ring(0.05, rub, fingers) }
@@ -229,5 +230,21 @@ test "the shaking of a struck gong counts every pattern that's ringing" {
     energy =
       Pattern.all.sum(pattern => (gong.level(pattern) * exact_motion(pattern, place)).pow(2.0))
     expect gong.shaking().at(place).is_near(energy.sqrt(), 0.01)
+  }
+}
+
+test "a finger on any of a pattern's still lines never kills it, wherever the bow is" {
+  set_time_limit(2m)
+  atlas = Atlas()
+  for pattern in Pattern.all {
+    strokes = outline.still_lines(atlas.shape(pattern))
+    places =
+      strokes.map(stroke => stroke.from).filter(place => exact_motion(pattern, place) < 0.005)
+    expect places.size >= 20
+    for run in places.chunks(places.size / 10) {
+      for notch in 0..hands.notch_count {
+        expect not contacts(atlas, notch, [run[0]])[Int(pattern)].is_killed()
+      }
+    }
   }
 }

@@ -31,6 +31,17 @@ pub fn Contact.favor(self) -> Int {
   @at_bow - grip * @under_fingers
 }
 
+// Whether the fingers are to blame for its silence.
+pub fn Contact.is_killed(self) -> Bool {
+  // It can't sound, and it would if the fingers were lifted.
+  claim if result { margin(self) <= 0 and margin(Contact { ..self, under_fingers: 0 }) > 0 }
+
+  // Any pattern that's lively at the bow and can't sound has been killed.
+  claim if 10 * @at_bow >= full and margin(self) <= 0 { result }
+
+  @under_fingers > 0 and @favor() <= 0
+}
+
 // It moves no less at the bow than the other does, and no more under the fingers.
 spec fn is_as_well_placed(one: Contact, other: Contact) -> Bool {
   one.at_bow >= other.at_bow and one.under_fingers <= other.under_fingers
