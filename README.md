@@ -39,6 +39,8 @@ Given how much each pattern moves at the bow and under the fingers, these are pr
   it's choked too, and any that trails it gets no more than 6%.
 - A pattern gets nothing if it's still at the bow, or moves half as much under the fingers as there.
 - While the fingers leave any pattern a clear margin, some pattern is driven in full.
+- A pattern counts as killed, which the book shows by a cross, only if the bow moves it and the
+  fingers leave it nothing.
 
 It's also proved that each pattern is measured at the bow's notch and under every finger, that the
 favorite is one that comes out best, and that a later pattern in the book has a higher rate of

@@ -18,6 +18,10 @@ const gain = 5
 // For each step by which a rival's murmur falls, it trails the favorite by this much more.
 const murmur_falloff = 4
 
+// A pattern that moves less than this at the bow is as good as still there. Even a finger on its
+// own still line might outweigh that, since motion is read from a grid.
+const least_to_kill = 80_000
+
 pub type Motion = Int where 0 <= it <= 100 * full
 pub type Share = Int where 0 <= it <= full
 
@@ -39,7 +43,7 @@ pub fn Contact.is_killed(self) -> Bool {
   // Any pattern that's lively at the bow and can't sound has been killed.
   claim if 10 * @at_bow >= full and margin(self) <= 0 { result }
 
-  @under_fingers > 0 and @favor() <= 0
+  @at_bow >= least_to_kill and @favor() <= 0
 }
 
 // It moves no less at the bow than the other does, and no more under the fingers.
