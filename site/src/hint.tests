@@ -60,3 +60,16 @@ test "a hint's rings are painted where the recipe puts the bow and the finger" {
     expect pixel.r < 60 and pixel.a > 200 and pixel.g > 30
   }
 }
+
+test "a hint isn't met while the fingers all but choke its figure" {
+  tab = open_bare_gong()
+  tab.click("Rub the rim")
+  tap(tab, 0.3, 0.3)
+  tap(tab, 0.1, -0.3)
+  tab.click("Hot cross bun")
+  expect status(tab).ends_with("Hot cross bun, nearly choked")
+  expect tab.texts(css(".hint p")) == ["Rub at 3 o’clock, with no fingers down."]
+  wait(3100ms)
+  tab.click("Set it up for me")
+  expect tab.texts(css(".hint p")) == ["That’s the one. Watch them run."]
+}
