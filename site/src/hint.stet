@@ -3,11 +3,18 @@ import ./dinner
 import ./patterns { Pattern }
 import ./point { Point }
 import ./recipes
+import ./rubbing
 
 pub var wanted: Pattern? = none
 
 pub live recipe = if @wanted is some(pattern) { recipes.find(dinner.atlas, pattern) } else { none }
 pub live is_met = @wanted is not none and dinner.is_rubbing and dinner.favorite == @wanted
+
+// The guest is told to watch them run only while the bow drives that figure at least half as hard
+// as it can.
+tested claim if @is_met and @wanted is some(pattern) {
+  dinner.is_rubbing and 2 * rubbing.shares(dinner.contacts)[Int(pattern)] >= rubbing.full
+}
 
 // Asking about the same figure again puts the hint away.
 pub fn toggle(pattern: Pattern) {
