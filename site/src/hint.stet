@@ -8,7 +8,9 @@ import ./rubbing
 pub var wanted: Pattern? = none
 
 pub live recipe = if @wanted is some(pattern) { recipes.find(dinner.atlas, pattern) } else { none }
-pub live is_met = @wanted is not none and dinner.is_rubbing and dinner.favorite == @wanted
+
+pub live is_met =
+  @wanted is not none and dinner.is_rubbing and dinner.favorite == @wanted and not dinner.is_muffled
 
 // The guest is told to watch them run only while the bow drives that figure at least half as hard
 // as it can.
