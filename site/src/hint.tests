@@ -73,3 +73,14 @@ test "a hint isn't met while the fingers all but choke its figure" {
   tab.click("Set it up for me")
   expect tab.texts(css(".hint p")) == ["That’s the one. Watch them run."]
 }
+
+test "a finger that's in the ring before the hint is asked for brings out the figure too" {
+  steps = recipes.find(Atlas(), :cake) else panic("every pattern has a recipe")
+  tab = open_bare_gong()
+  rim = hands.spot_of(steps.notch)
+  tap(tab, rim.x, rim.y)
+  tap(tab, steps.fingers[0].x - 0.05, steps.fingers[0].y + 0.04)
+  expect not status(tab).contains("Wedding cake")
+  tab.click("Wedding cake")
+  expect status(tab).ends_with("with 1 finger down: Wedding cake, 841 Hz")
+}
