@@ -18,6 +18,16 @@ tested claim if @is_met and @wanted is some(pattern) {
   dinner.is_rubbing and 2 * rubbing.shares(dinner.contacts)[Int(pattern)] >= rubbing.full
 }
 
+// However the guest came to do as the hint says, they get the figure.
+tested claim if @recipe is some(steps) and dinner.is_rubbing and dinner.notch == steps.notch {
+  places = dinner.hand.places()
+  is_each_in_its_ring = places.size == steps.fingers.size and every i, place in places {
+    place.distance_to(steps.fingers[i]) <= recipes.snapping_distance
+  }
+
+  if is_each_in_its_ring { @is_met }
+}
+
 // Asking about the same figure again puts the hint away.
 pub fn toggle(pattern: Pattern) {
   if @wanted == pattern { return put_away() }

@@ -24,7 +24,10 @@ test "a finger that lands anywhere in the hint's ring brings out the figure" {
   tab.click("Wedding cake")
   rim = hands.spot_of(steps.notch)
   tap(tab, rim.x, rim.y)
-  tap(tab, steps.fingers[0].x + 0.05, steps.fingers[0].y - 0.04)
+
+  // The first of these would do even if the ring didn't draw it in.
+  (right, down) = each((0.05, -0.04), (-0.05, 0.04))
+  tap(tab, steps.fingers[0].x + right, steps.fingers[0].y + down)
   expect status(tab).ends_with("with 1 finger down: Wedding cake, 841 Hz")
 }
 
