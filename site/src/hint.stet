@@ -33,6 +33,7 @@ pub fn toggle(pattern: Pattern) {
   if @wanted == pattern { return put_away() }
   @wanted = pattern
   dinner.pick_up(:finger)
+  for finger in copy dinner.hand.fingers { dinner.slide_finger(finger.id, snapped(finger.place)) }
 }
 
 pub fn put_away() { @wanted = none }
