@@ -1,5 +1,5 @@
 import test_tabs { css, open_blank_tab, wait }
-import ./driving { canvas, open_gong, status, tally, tap }
+import ./driving { canvas, open_bare_gong, open_gong, status, tally, tap }
 
 with test_tabs
 
@@ -37,4 +37,14 @@ test "nothing that a guest does at random breaks the page or the tally" {
   tab.run_random_steps(40)
   [on_gong, spilled, poured] = tally(tab) else panic("the tally has three figures")
   expect on_gong + spilled == poured
+}
+
+test "on a phone that's on its side, a long caption doesn't move the gong" {
+  tab = open_bare_gong()
+  tab.resize(667, 375)
+  tab.press("b")
+  before = tab.bounding_box(css(canvas))
+  for i in 0..5 { tap(tab, -0.7 + 0.3 * F64(i), 0.35) }
+  expect status(tab).starts_with("The fingers choke every pattern")
+  expect tab.bounding_box(css(canvas)) == before
 }
