@@ -48,3 +48,20 @@ test "on a phone that's on its side, a long caption doesn't move the gong" {
   expect status(tab).starts_with("The fingers choke every pattern")
   expect tab.bounding_box(css(canvas)) == before
 }
+
+test "the gong stays put while it's played and while hints come and go, on screens of every shape" {
+  set_time_limit(3m)
+  (width, height) = each((320, 640), (568, 320), (800, 390), (820, 1180), (1100, 700), (1366, 650))
+  tab = open_bare_gong()
+  tab.resize(width, height)
+  tap(tab, 1.0, 0.0)
+  for i in 0..3 { tap(tab, -0.7 + 0.3 * F64(i), 0.35) }
+
+  // The page may scroll to the book, but from then on the gong's place mustn't change.
+  tab.click("Hot cross bun")
+  place = tab.bounding_box(css(canvas))
+  for key in ["enter", "l", "]", "b", "2", "3", "s", "b"] {
+    tab.press(key)
+    expect tab.bounding_box(css(canvas)) == place
+  }
+}
