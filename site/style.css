@@ -11,6 +11,7 @@
   --faded: #b4bfae;
   --hairline: rgb(233 194 115 / 0.22);
   --well: rgb(0 0 0 / 0.22);
+  scrollbar-gutter: stable;
 }
 
 /* A green linen cloth, by candlelight. */
@@ -45,10 +46,20 @@ h1, h2, h3 { font-family: var(--font-heading) }
 h1 { margin: 0; color: var(--brass); font-size: 2.3rem; font-weight: 500; line-height: 1 }
 h1 small { color: inherit; font-size: 0.6em; font-style: italic; white-space: nowrap }
 
-.stage { grid-area: stage; display: grid; place-content: center stretch; justify-items: center }
+/* The gong mustn't move under a pointer, so its place depends on neither the book nor the caption. */
+.stage {
+  grid-area: stage;
+  position: sticky;
+  top: 1.25rem;
+  display: grid;
+  place-content: center stretch;
+  justify-items: center;
+  align-self: start;
+  height: calc(100dvh - 2.5rem);
+}
 .stage canvas { width: min(100%, 100dvh - 5rem); aspect-ratio: 1; border-radius: 50%; touch-action: none; cursor: pointer }
 .stage canvas:focus-visible { outline: 1px dashed var(--brass); outline-offset: -2px }
-.caption { min-height: 1.5em; margin: 0; font: italic 1.15rem var(--font-heading); text-align: center }
+.caption { height: 1.5em; margin: 0; font: italic 1.15rem var(--font-heading); text-align: center }
 
 .controls { grid-area: controls; display: grid; gap: 1rem; align-content: start }
 
@@ -139,7 +150,6 @@ button.entry { position: relative; display: grid; gap: 0.3rem; width: 100%; padd
       / minmax(0, 1fr) 17rem;
     column-gap: 1rem;
   }
-  .stage { position: sticky; top: 1.25rem; align-self: start; height: calc(100dvh - 2.5rem) }
   .options { align-content: start; padding-top: 0.75rem; border-top: 1px solid var(--hairline) }
 }
 
@@ -160,7 +170,7 @@ button.entry { position: relative; display: grid; gap: 0.3rem; width: 100%; padd
     box-shadow: 0 0 12px 6px #132a25;
   }
   .stage canvas { width: min(100%, 54dvh); background: radial-gradient(closest-side, #2c5247 70%, #132a25) }
-  .caption { min-height: 2lh; padding: 0 1rem; font-size: 1rem }
+  .caption { height: auto; min-height: 2lh; padding: 0 1rem; font-size: 1rem }
   .options { order: 1 }
   .tools .advice { min-height: 0 }
   .book ul { grid-template-columns: repeat(5, 1fr) }
