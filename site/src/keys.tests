@@ -81,3 +81,12 @@ test "the cursor's ring goes right and down, and is hidden by a press of the poi
   wait(100ms)
   expect color(tab, 0.47, 0.2).b < 150
 }
+
+test "holding Enter down rests a finger, and leaves it there" {
+  tab = open_bare_gong()
+  tab.focus(css(canvas))
+  tab.key_down("enter")
+  tab.key_repeat("enter")
+  tab.key_up("enter")
+  expect tab.is_enabled("Lift fingers")
+}
