@@ -1,4 +1,4 @@
-import test_tabs { css, wait }
+import test_tabs { BrowserTab, css, wait }
 import ./driving { canvas, color, open_bare_gong, open_gong, status, tally, tap }
 
 with test_tabs
@@ -89,4 +89,42 @@ test "holding Enter down rests a finger, and leaves it there" {
   tab.key_repeat("enter")
   tab.key_up("enter")
   expect tab.is_enabled("Lift fingers")
+}
+
+// All that a key can switch or add.
+fn settings(tab: BrowserTab) -> (List<Bool>, List<Text>, Int) {
+  switches = [
+    tab.is_enabled("Lift fingers"), tab.is_checked("Sound"), tab.is_visible("Rub the rim"),
+  ]
+  (switches, tab.texts(css(".tools [aria-pressed='true']")), tally(tab)[2])
+}
+
+test "no key that's held down undoes what it did when it was pressed" {
+  set_time_limit(2m)
+  tab = open_bare_gong()
+  tab.focus(css(canvas))
+  for command in on_the_gong + anywhere {
+    tab.key_down(command.keys)
+    pressed = settings(tab)
+    tab.key_repeat(command.keys)
+    expect settings(tab) == pressed
+    tab.key_up(command.keys)
+  }
+}
+
+test "a key that's held goes on aiming, turning the bow and pouring" {
+  tab = open_bare_gong()
+  tab.focus(css(canvas))
+  tab.press("4")
+  for key in ["right", "enter", "]"] {
+    tab.key_down(key)
+    for _ in 0..4 { tab.key_repeat(key) }
+    tab.key_up(key)
+  }
+
+  expect tally(tab)[2] == 300 and status(tab).starts_with("Rubbing at 5 o’clock")
+  tab.press("1")
+  tab.press("enter")
+  wait(100ms)
+  expect color(tab, 0.2, 0.02).b > 230
 }
