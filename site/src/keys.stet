@@ -49,7 +49,17 @@ pub var shows_cursor = false
 var listener = shortcuts.Listener()
 
 pub fn press(event: KeyEvent, commands: [Command<Action>]) {
-  if @listener.press(event, commands) is some(chosen) { perform(chosen) }
+  chosen = @listener.press(event, commands) else return
+  if not event.repeat or repeats(chosen) { perform(chosen) }
+}
+
+// Whether it's done again for as long as its key is held.
+fn repeats(chosen: Action) -> Bool {
+  match chosen {
+    :turn_bow(_) | :move_cursor(_) => true
+    :use_tool => dinner.tool.pours is not none
+    else => false
+  }
 }
 
 pub fn hide_cursor() { @shows_cursor = false }
