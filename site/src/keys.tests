@@ -128,3 +128,9 @@ test "a key that's held goes on aiming, turning the bow and pouring" {
   wait(100ms)
   expect color(tab, 0.2, 0.02).b > 230
 }
+
+test "the bow moves on a keyboard that needs Option to type a bracket" {
+  tab = open_bare_gong()
+  tab.press("alt+]")
+  expect status(tab).starts_with("Rubbing at 3 o’clock")
+}
