@@ -134,3 +134,17 @@ test "the bow moves on a keyboard that needs Option to type a bracket" {
   tab.press("alt+]")
   expect status(tab).starts_with("Rubbing at 3 o’clock")
 }
+
+test "each symbol works with Option or AltGr, and a browser's own shortcuts are left to it" {
+  set_time_limit(2m)
+  tab = open_bare_gong()
+  for command in anywhere {
+    is_symbol = command.keys.size == 1 and command.keys[0] is not 'a'..='z' | '0'..='9'
+    for (held, is_typing) in [("alt", true), ("ctrl+alt", true), ("ctrl", false), ("meta", false)] {
+      before = tab.screen()
+      tab.press("{held}+{command.keys}")
+      is_heard = is_symbol and is_typing
+      expect (tab.screen() != before) == is_heard
+    }
+  }
+}
