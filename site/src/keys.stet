@@ -49,8 +49,17 @@ pub var shows_cursor = false
 var listener = shortcuts.Listener()
 
 pub fn press(event: KeyEvent, commands: [Command<Action>]) {
-  chosen = @listener.press(event, commands) else return
+  chosen = @listener.press(as_typed(event), commands) else return
   if not event.repeat or repeats(chosen) { perform(chosen) }
+}
+
+// Many keyboards type a bracket with Option, or with AltGr, which may arrive as Ctrl and Alt.
+fn as_typed(event: KeyEvent) -> KeyEvent {
+  if event.alt and event.key is "[" | "]" {
+    KeyEvent { ..event, alt: false, ctrl: false }
+  } else {
+    event
+  }
 }
 
 // Whether it's done again for as long as its key is held.
