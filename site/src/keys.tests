@@ -148,3 +148,13 @@ test "each symbol works with Option or AltGr, and a browser's own shortcuts are 
     }
   }
 }
+
+test "the keys can rest a finger at the very edge, where a pointer can drag one" {
+  set_time_limit(2m)
+  tab = open_bare_gong()
+  tab.focus(css(canvas))
+  for _ in 0..30 { tab.press("up") }
+  tab.press("enter")
+  wait(100ms)
+  expect color(tab, 0.0, -1.02).b > 200
+}
