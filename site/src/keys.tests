@@ -1,5 +1,5 @@
 import test_tabs { BrowserTab, css, wait }
-import ./driving { canvas, color, open_bare_gong, open_gong, status, tally, tap }
+import ./driving { canvas, color, open_bare_gong, open_gong, point, status, tally, tap }
 
 with test_tabs
 
@@ -157,4 +157,31 @@ test "the keys can rest a finger at the very edge, where a pointer can drag one"
   tab.press("enter")
   wait(100ms)
   expect color(tab, 0.0, -1.02).b > 200
+}
+
+test "the keys reach as far as a pointer can take a finger or a jar" {
+  set_time_limit(3m)
+  (key, x, y) = each(("left", -1.0, 0.0), ("down", 0.0, 1.0))
+  tab = open_bare_gong()
+  point(tab, 0.0, 0.0)
+  tab.pointer_down()
+  point(tab, 0.998 * x, 0.998 * y)
+  tab.pointer_up()
+  expect tab.is_enabled("Lift fingers")
+
+  // Enter lifts that finger, and rests another in its place.
+  tab.focus(css(canvas))
+  for _ in 0..26 { tab.press(key) }
+  for is_down in [false, true] {
+    tab.press("enter")
+    expect tab.is_enabled("Lift fingers") == is_down
+  }
+
+  // A jar goes on out over the cloth, and the next tool is back on the metal.
+  tab.press("4")
+  for _ in 0..4 { tab.press(key) }
+  tab.press("enter")
+  expect tally(tab) == [0, 60, 60]
+  for next in ["1", "enter"] { tab.press(next) }
+  expect tab.is_disabled("Lift fingers")
 }
