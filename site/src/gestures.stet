@@ -21,7 +21,7 @@ const notch_stickiness = 0.19
 const hub_radius = 0.25
 
 // A jar can be carried over the cloth, but not out of the picture.
-const pouring_reach = 1.15
+pub const pouring_reach = 1.15
 const time_between_pinches = 50ms
 
 type Held = bow | finger(id: Int) | jar(kind: Kind, place: Point)

@@ -8,7 +8,9 @@ import ./sound
 import ./tools { Tool }
 
 const cursor_step = 0.04
-const cursor_reach = 0.9
+
+// This is a hair inside the edge, so that rounding can't put a finger off the metal.
+const metal_reach = 0.999
 
 pub type Action =
   | turn_bow(steps: Int)
@@ -43,7 +45,10 @@ pub const on_the_gong: List<Command<Action>> = [
   Command { id: :use_tool, label: "Touch, strike or pour there", keys: "enter" },
 ]
 
-pub var cursor = Point {}
+var aim = Point {}
+live reach = if dinner.tool.pours is none { metal_reach } else { gestures.pouring_reach }
+
+pub live cursor = @aim.kept_within(@reach)
 pub var shows_cursor = false
 
 var listener = shortcuts.Listener()
@@ -82,7 +87,7 @@ fn perform(chosen: Action) {
     :lift_fingers => dinner.lift_all_fingers()
     :scatter => dinner.scatter_afresh()
     :toggle_sound => sound.toggle()
-    :move_cursor(way) => @cursor = (@cursor + way * cursor_step).kept_within(cursor_reach)
+    :move_cursor(way) => @aim = (@cursor + way * cursor_step).kept_within(@reach)
     :use_tool => gestures.tap_face(@cursor)
   }
 }

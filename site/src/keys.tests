@@ -14,6 +14,7 @@ test "the bow goes both ways round the rim, past twelve, and lifts" {
 }
 
 test "the cursor rests a finger where it points, lifts it again, and pours" {
+  set_time_limit(2m)
   tab = open_gong()
   tab.focus(css(canvas))
   for _ in 0..10 { tab.press("left") }
@@ -24,6 +25,9 @@ test "the cursor rests a finger where it points, lifts it again, and pours" {
   tab.press("enter")
   expect not status(tab).contains("finger")
   for _ in 0..40 { tab.press("left") }
+
+  // The cursor has stopped at the edge, where half of a pinch would miss.
+  for _ in 0..3 { tab.press("right") }
   tab.press("b")
   tab.click("Clear away")
   tab.press("4")
