@@ -152,3 +152,13 @@ test "two touches that empty one jar between them pour just what it held" {
   tap(tab, 0.0, 0.5)
   expect tally(tab) == [90, 0, 90]
 }
+
+test "a pour stops if the browser takes the pointer away without a release" {
+  tab = open_bare_gong()
+  tab.click("Salt")
+  point(tab, 0.0, 0.0)
+  tab.pointer_down()
+  tab.fire_event(css(canvas), "lostpointercapture")
+  wait(500ms)
+  expect tally(tab) == [60, 0, 60]
+}
