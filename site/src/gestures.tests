@@ -162,3 +162,17 @@ test "a pour stops if the browser takes the pointer away without a release" {
   wait(500ms)
   expect tally(tab) == [60, 0, 60]
 }
+
+test "however a press is cut short, the pointer no longer holds the bow, a finger or a jar" {
+  set_time_limit(3m)
+  (tool, x) = each(("Finger", 1.0), ("Finger", 0.4), ("Salt", 0.4))
+  tab = open_bare_gong()
+  tab.click(tool)
+  point(tab, x, 0.0)
+  tab.pointer_down()
+  tab.fire_event(css(canvas), each("lostpointercapture", "pointercancel"))
+  before = tab.screen()
+  point(tab, 0.0, 1.1)
+  wait(200ms)
+  expect tab.screen() == before
+}
