@@ -33,6 +33,7 @@ pub view Stage() {
       on.pointermove={gestures.drag(event)}
       on.pointerup={gestures.release(event)}
       on.pointercancel={gestures.cancel(event)}
+      on.lostpointercapture={gestures.cancel(event)}
     ></canvas>
     <p class="caption" role="status">
       if dinner.is_rubbing {
