@@ -25,8 +25,8 @@ A figure goes in the book once most of the grains are on its lines, and most of 
 grains. The book is kept in the browser, and nothing else is. If a save fails, the page says so, and
 tries again for as long as it's open.
 
-"Scatter afresh" sprinkles every grain over the gong again, spilled ones too. "Clear away" refills
-the jars, and starts the count from zero.
+"Scatter afresh" sprinkles every grain over the gong again, spilled ones too, or pours a new helping
+if there are none. "Clear away" refills the jars, and starts the count from zero.
 
 ## The rules
 
@@ -43,9 +43,9 @@ Given how much each pattern moves at the bow and under the fingers, these are pr
 - A pattern counts as killed, which the book shows by a cross, only if the bow moves it and the
   fingers leave it nothing.
 
-It's also proved that each pattern is measured at the bow's notch and under every finger, that the
-favorite is one that comes out best, and that a later pattern in the book has a higher rate of
-fading than an earlier one (`gong.stet`).
+It's also proved that each pattern is measured at the bow's notch and under every finger, that each
+step of a rub shares out the drive by those measures, that the favorite is one that comes out best,
+and that a later pattern in the book has a higher rate of fading than an earlier one (`gong.stet`).
 
 Where each notch is, how much a pattern moves at one place, and rounding that to millionths are only
 tested. So is the ringing itself: that it follows the drive, fades with the high notes first, and is
@@ -68,7 +68,8 @@ does end, how far it goes, and that hops bring the grains to the still lines.
 for every herd, whatever is done to it, and for the tally that's made from one. These are proved too:
 
 - A grain counts as spilled exactly when it's off the metal, and shaking never brings it back.
-- Shaking and scattering afresh neither add nor lose a grain, and no grain changes its kind.
+- Shaking neither adds nor loses a grain, and nor does scattering afresh once any have been poured.
+  No grain changes its kind.
 - A pour adds as many of its kind as were asked for, or as the jar still holds, and leaves the other
   grains alone. No jar gives more than it holds.
 
@@ -78,19 +79,20 @@ are only tested.
 **The fingers.** It's proved that at most five rest on the gong, all of them on the metal, and that
 resting, sliding or lifting one does just that, and leaves the others alone (`hands.stet`).
 
-**The book.** It's proved that a figure isn't judged to be drawn while over a quarter of the grains
-on the gong are off its lines (`discovery.stet`). The exact shares that it needs, that its lines have
-to be covered, and that it then goes in the book are only tested. It's proved that adding figures
-to a saved book drops none (`collection.stet`). That the book outlasts a crash, a failed save and
-another tab's save is only tested.
+**The book.** It's proved that a figure is added only once it's judged to be drawn, which it never is
+while over a quarter of the grains on the gong are off its lines, and that adding figures to a saved
+book drops none (`discovery.stet`, `collection.stet`). The exact shares that it needs, that its lines
+have to be covered, and that a drawn figure does go in the book are only tested. So is the book's
+outlasting a crash, a failed save and another tab's save.
 
 **The page hands those rules the right things.** These are proved (`dinner.stet`), assuming that
 Stet's experimental model of a page is right:
 
-- In each step the gong feels every finger, and feels the bow at its notch and pressure exactly
-  while it's rubbing. The grains are then shaken once, for the same time.
+- In each step the gong is given every finger, and the bow's notch and pressure exactly while it's
+  rubbing. The grains are then shaken once, for the same time.
 - A blow lifts the bow, and strikes the gong once at the place that it's given. A jar that isn't
   empty pours one pinch, of the kind and at the place that it's given.
+- Clearing away leaves no grains, and leaves the bow and the fingers alone.
 
 The compiler checks that nothing else steps the gong or the grains, that only saving the book writes
 to the browser's storage, and that the page sends nothing (`app.stet`).
@@ -98,7 +100,7 @@ to the browser's storage, and that the page sends nothing (`app.stet`).
 Everything else is only tested. That includes turning a press or a key into a place, the length of a
 step, the hints, that every figure can be drawn, and that the page shows the right tally, caption
 and picture. The tests read lopsided figures and heaps back from the canvas, so a mirror image
-fails them. Nothing checks how high a hop is painted, or what a saved picture shows. The tests check
+fails them. No test checks how high a hop is painted, or what a saved picture shows. The tests check
 which notes are sent to the speaker and how loudly, but nobody has listened to them.
 
 ## What's simplified

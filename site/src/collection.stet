@@ -50,6 +50,13 @@ task watch_for_figures {
 }
 
 fn add(pattern: Pattern) {
+  // A figure goes in the book only once the grains have been judged to draw that very one.
+  proved require discovery.is_drawn(
+    dinner.grains.grains,
+    dinner.atlas.shape(pattern),
+    @outlines[Int(pattern)],
+  )
+
   @earned.push(pattern.name)
   save()
   if @drawn.size == Pattern.all.size {

@@ -45,7 +45,7 @@ task lay_the_table {
 }
 
 pub fn advance(seconds: F64) {
-  // In every frame, the gong feels every finger, and the bow exactly while it's rubbing.
+  // In every frame, the gong is given every finger, and the bow exactly while it's rubbing.
   claim Gong.ring.calls.size == 1
   claim before Gong.ring(_, elapsed, bow, fingers) {
     held = Rub { notch: old @notch, pressure: F64(old @pressure) / 100.0 }
@@ -136,4 +136,10 @@ pub fn scatter_afresh() {
   for kind in Kind.all { @grains.scatter(kind, tools.helping(kind), edit @rolls) }
 }
 
-pub fn clear_away() { @grains = Herd() }
+pub fn clear_away() {
+  // The grains all go, and the bow and the fingers stay as they are.
+  claim @grains.poured == 0
+  claim identical(@hand, old @hand) and @notch == old @notch and @is_rubbing == old @is_rubbing
+
+  @grains = Herd()
+}

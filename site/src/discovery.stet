@@ -23,7 +23,7 @@ spec fn is_settled(grain: Grain, shape: Shape) -> Bool {
 }
 
 pub fn is_drawn(grains: [Grain], shape: Shape, lines: [Stroke]) -> Bool {
-  // No figure goes in the book while over a quarter of the grains on the gong are off its lines.
+  // No figure is drawn while over a quarter of the grains on the gong are off its lines.
   claim if result {
     4 * grains.count(grain => is_settled(grain, shape)) >= 3 * grains.count(is_on_gong)
   }

@@ -30,6 +30,9 @@ pub fn Gong.level(self, pattern: Pattern) -> F64 { @levels[Int(pattern)] }
 
 pub fn Gong.loudest(self) -> Pattern? {
   claim (result is none) == not Pattern.all.any(pattern => @level(pattern) > 0.0)
+  claim if result is some(loudest) {
+    every other in Pattern.all { not (@level(other) > @level(loudest)) }
+  }
 
   Pattern.all.filter(pattern => @level(pattern) > 0.0).max_by(pattern => @level(pattern))
 }
@@ -107,6 +110,12 @@ pub proof fn high_notes_fade_first(low: Pattern, high: Pattern) {
 }
 
 pub fn Gong.ring(edit self, seconds: F64, rub: Rub?, fingers: [Point]) {
+  // The drive is shared out once, by what's met at the bow's own notch and under every finger.
+  claim rubbing.shares.calls.size == if rub is none { 0 } else { 1 }
+  claim before rubbing.shares(met) {
+    rub is some(bow) and identical(met, contacts(old @atlas, bow.notch, fingers))
+  }
+
   targets = rub.map(bow => @driven_levels(bow, fingers)) else List.filled(@levels.size, 0.0)
   damping = if rub is none { 0.0 } else { bow_damping }
   @jolt *= (-jolt_fading * seconds).exp()

@@ -49,6 +49,7 @@ pub fn Herd.tally(self) -> Tally {
 
 pub fn Herd.left_in_jar(self, kind: Kind) -> Int {
   claim 0 <= result <= kind.jar
+  claim result + @grains.count(grain => grain.kind == kind) == kind.jar
 
   kind.jar - @grains.count(grain => grain.kind == kind)
 }

@@ -38,7 +38,9 @@ pub fn Contact.favor(self) -> Int {
 // Whether the fingers are to blame for its silence.
 pub fn Contact.is_killed(self) -> Bool {
   // It can't sound, and it would if the fingers were lifted.
-  claim if result { margin(self) <= 0 and margin(Contact { ..self, under_fingers: 0 }) > 0 }
+  claim if result {
+    margin(self) <= 0 and margin(Contact { ..self, under_fingers: 0 }) > 0
+  }
 
   // Any pattern that's lively at the bow and can't sound has been killed.
   claim if 10 * @at_bow >= full and margin(self) <= 0 { result }
