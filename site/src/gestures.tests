@@ -170,7 +170,9 @@ test "however a press is cut short, the pointer no longer holds the bow, a finge
   tab.click(tool)
   point(tab, x, 0.0)
   tab.pointer_down()
-  tab.fire_event(css(canvas), each("lostpointercapture", "pointercancel"))
+
+  // A move that's fired like this has no button down.
+  tab.fire_event(css(canvas), each("lostpointercapture", "pointercancel", "pointermove"))
   before = tab.screen()
   point(tab, 0.0, 1.1)
   wait(200ms)
