@@ -27,7 +27,7 @@ const time_between_pinches = 50ms
 type Held = bow | finger(id: Int) | jar(kind: Kind, place: Point)
 
 // A tap lifts the bow or a finger, but not if that same press has just put it down.
-data Hold { held: Held, start: Point, lifts_on_release: Bool }
+data Hold { held: Held, start: Point, lifts_on_release: Bool, had_pressure: Bool = false }
 
 var holds = Map<Int, Hold>()
 
@@ -35,7 +35,8 @@ fn place_of(event: PointerEvent) -> Point { framing.place_at(event.x, event.y, e
 
 pub fn press(event: PointerEvent) {
   if event.button != 0 { return }
-  if take_hold(place_of(event)) is some(hold) { @holds[event.id] = hold }
+  hold = take_hold(place_of(event)) else return
+  @holds[event.id] = Hold { ..hold, had_pressure: event.pressure > 0.0 }
 }
 
 // A press and a release in one, for the keyboard.
@@ -103,6 +104,7 @@ task let_go_on_blur {
 pub fn drag(event: PointerEvent) {
   place = place_of(event)
   hold = copy @holds.get(event.id) else return
+  if has_let_go(hold, event) { return cancel(event) }
   if hold.lifts_on_release and place.distance_to(hold.start) < tap_slop { return }
   @holds[event.id] = Hold { ..hold, lifts_on_release: false }
   match hold.held {
@@ -110,6 +112,11 @@ pub fn drag(event: PointerEvent) {
     :finger(id) => dinner.slide_finger(id, hint.snapped(place))
     :jar(kind, _) => @holds[event.id].held = :jar(kind, place.kept_within(pouring_reach))
   }
+}
+
+// A menu can swallow a mouse's release. Its next move then has no pressure, if it ever reports any.
+fn has_let_go(hold: Hold, event: PointerEvent) -> Bool {
+  hold.had_pressure and event.pressure == 0.0 and not event.touch and not event.pen
 }
 
 fn has_left(notch: Notch, place: Point) -> Bool {
