@@ -1,5 +1,5 @@
 // Steps that the page tests share. Places are in the gong's radii, from its middle.
-import test_tabs { BrowserTab, TestColor, css, open_blank_tab }
+import test_tabs { BrowserTab, TestColor, css, open_blank_tab, wait }
 
 pub const canvas = "#gong"
 
@@ -34,6 +34,15 @@ pub fn point(tab: BrowserTab, x: F64, y: F64) {
 pub fn tap(tab: BrowserTab, x: F64, y: F64) {
   point(tab, x, y)
   tab.pointer_down()
+  tab.pointer_up()
+}
+
+// A jar gives a pinch as it's pressed, and another every 50 ms.
+pub fn pour(tab: BrowserTab, jar: Str, pinches: Int, x: F64, y: F64) {
+  tab.click(jar)
+  point(tab, x, y)
+  tab.pointer_down()
+  wait(50ms * pinches - 30ms)
   tab.pointer_up()
 }
 

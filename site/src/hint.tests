@@ -1,5 +1,5 @@
-import test_tabs { becomes_true, css, wait }
-import ./driving { color, open_bare_gong, open_gong, status, tap }
+import test_tabs { BrowserTab, becomes_true, css, wait }
+import ./driving { color, open_bare_gong, open_gong, pour, status, tally, tap }
 import ./shape { Atlas }
 import ./hands
 
@@ -86,4 +86,74 @@ test "a finger that's in the ring before the hint is asked for brings out the fi
   expect not status(tab).contains("Wedding cake")
   tab.click("Wedding cake")
   expect status(tab).ends_with("with 1 finger down: Wedding cake, 841 Hz")
+}
+
+fn advice(tab: BrowserTab) -> Text { tab.texts(css(".hint p")).join("") }
+
+fn pressure(tab: BrowserTab) -> Text { tab.texts(css("output")).join("") }
+
+fn set_up(tab: BrowserTab, title: Str) {
+  tab.click(css("[data-tip='{title}']"))
+  tab.click("Set it up for me")
+}
+
+fn reaches_the_book(tab: BrowserTab, title: Str) -> Bool {
+  becomes_true(20s, () => tab.count("{title}, drawn") == 1)
+}
+
+test "below half pressure, a hint stays up, and it and the caption say to press harder" {
+  set_time_limit(2m)
+  tab = open_gong()
+  tab.type("Pressure", "30")
+  tab.click("Hot cross bun")
+  tap(tab, 1.0, 0.0)
+  for percent in ["30", "45"] {
+    tab.type("Pressure", percent)
+    wait(5s)
+    expect advice(tab) == "Rub at 3 o’clock, with no fingers down. Press harder."
+    expect tab.is_enabled("Set it up for me")
+    expect status(tab)
+      == "Rubbing at 3 o’clock: Hot cross bun, 111 Hz. Press harder for sharper lines."
+  }
+
+  tab.type("Pressure", "50")
+  expect advice(tab) == "That’s the one. Watch them run."
+  expect status(tab) == "Rubbing at 3 o’clock: Hot cross bun, 111 Hz"
+}
+
+test "setting a figure up on a bare gong pours a helping, and presses hard enough" {
+  set_time_limit(2m)
+  (before, ending, after) = each(
+    ("30", "ring. Press harder. Pour more grains.", "80%"),
+    ("60", "ring. Pour more grains.", "80%"),
+    ("100", "ring. Pour more grains.", "100%"),
+  )
+  tab = open_gong()
+  tab.type("Pressure", before)
+  tab.click("Clear away")
+  tab.click("Waffle")
+  expect advice(tab).ends_with(ending)
+  tab.click("Set it up for me")
+  expect pressure(tab) == after and tally(tab)[2] == 10_024
+  expect reaches_the_book(tab, "Waffle")
+}
+
+test "setting a figure up counts the grains that have been poured already" {
+  tab = open_bare_gong()
+  pour(tab, "Pepper", 90, 0.0, 0.0)
+  set_up(tab, "Onion")
+  expect tally(tab) == [10_090, 0, 10_090]
+}
+
+test "setting a figure up scatters a heap, and the herd then runs from that figure to the next" {
+  set_time_limit(2m)
+  tab = open_bare_gong()
+  pour(tab, "Poppy", 50, 0.3, 0.2)
+  expect tally(tab) == [4000, 0, 4000]
+  set_up(tab, "Wedding cake")
+  expect reaches_the_book(tab, "Wedding cake")
+  spilled = tally(tab)[1]
+  set_up(tab, "Waffle")
+  expect tally(tab)[1] >= spilled > 0 and tally(tab)[2] == 4000
+  expect reaches_the_book(tab, "Waffle")
 }
