@@ -18,6 +18,11 @@ tested claim if @is_met and @wanted is some(pattern) {
   dinner.is_rubbing and 2 * rubbing.shares(dinner.contacts)[Int(pattern)] >= rubbing.full
 }
 
+// Nor are they told so while the bow is too light, or there's too little on the metal to run.
+tested claim if @is_met {
+  dinner.pressure >= 50 and dinner.grains.grains.count(grain => grain.place.is_on_gong()) >= 2000
+}
+
 // However the guest came to do as the hint says, they get the figure.
 tested claim if @recipe is some(steps) and dinner.is_rubbing and dinner.notch == steps.notch {
   places = dinner.hand.places()
@@ -47,6 +52,13 @@ task put_away_once_met {
 }
 
 pub fn follow() {
+  // Whatever the table was like, the bow is left rubbing firmly, with grains enough for a figure.
+  claim if old @recipe is not none {
+    dinner.is_rubbing and dinner.pressure >= 80 and dinner.grains.poured >= 2000
+  }
+
+  tested claim if @recipe is not none { @is_met }
+
   steps = @recipe else return
   dinner.lift_all_fingers()
   for place in steps.fingers { _ = dinner.rest_finger(place) }
