@@ -26,7 +26,20 @@ grains. The book is kept in the browser, and nothing else is. If a save fails, t
 tries again for as long as it's open.
 
 "Scatter afresh" sprinkles every grain over the gong again, spilled ones too, or pours a new helping
-if there are none. "Clear away" refills the jars, and starts the count from zero.
+if there are none. "Clear away" refills the jars, and starts the count from zero. Neither can be
+undone, and a reload doesn't bring back the grains. That's by design.
+
+### Hints
+
+A hint is met, and goes three seconds later, once its pattern sounds with a pressure of at least 50%
+and at least 2,000 grains on the gong. Until then it says which of those are lacking, and below 50%
+a caption that gives a pitch says to press harder too. That isn't all that the book needs: if you set
+a figure up by hand, you may still have to scatter a heap, or press harder on salt alone.
+
+"Set it up for me" places the bow and the finger, and raises any pressure below 80% to 80%. With
+fewer than 2,000 grains on the gong, it pours each kind up to the opening helping, counting those
+already poured, and scatters afresh. Otherwise it pours nothing, and scatters afresh only if a jar
+has poured since the last scattering.
 
 ## The rules
 

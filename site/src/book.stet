@@ -38,7 +38,11 @@ view Hint(pattern: Pattern) {
   <div class="hint">
     <h3>{pattern.title}</h3>
     <p>
-      if hint.is_met { "That’s the one. Watch them run." } else { {words.directions(recipe)} }
+      if hint.is_met {
+        "That’s the one. Watch them run."
+      } else {
+        {words.directions(recipe, dinner.needs_pressure, dinner.needs_grains)}
+      }
     </p>
     <div class="pair">
       <button disabled={hint.is_met} on.click={hint.follow()}>"Set it up for me"</button>

@@ -16,6 +16,13 @@ const first_notch = 5
 
 const pouring_spread = 0.06
 
+// With less pressure than this, or fewer grains on the gong, a figure may never be drawn.
+const least_pressure = 50
+const fewest_grains = 2000
+
+// This is enough even for salt alone.
+pub const firm_pressure = 80
+
 pub live atlas = Atlas()
 
 pub var plate = Gong(@atlas)
@@ -27,7 +34,10 @@ pub var is_rubbing = false
 pub var blows: List<Ripple> = []
 
 // The bow's pressure, in percent.
-pub var pressure = 80
+pub var pressure = firm_pressure
+
+// Whether a jar has poured since the last scattering.
+var has_heap = false
 
 var rolls = Dice(u32(Random.below(1_000_000_000)))
 
@@ -36,6 +46,8 @@ pub live contacts = gong.contacts(@atlas, @notch, @hand.places())
 pub live favorite = gong.favorite(@atlas, @notch, @hand.places())
 pub live is_muffled = rubbing.shares(@contacts).all(share => share < rubbing.full / 2)
 pub live is_ringing = @plate.loudest() is not none
+pub live needs_pressure = @pressure < least_pressure
+pub live needs_grains = @tally.on_gong < fewest_grains
 
 task lay_the_table {
   scatter_afresh()
@@ -116,6 +128,7 @@ pub fn pour_pinch(kind: Kind, place: Point) -> Bool {
 
   claim result == ((old @grains).left_in_jar(kind) > 0)
   claim Herd.pour.calls.size == if result { 1 } else { 0 }
+  claim @has_heap == (result or old @has_heap)
 
   if @grains.left_in_jar(kind) == 0 {
     toasts.show("That jar is empty. Clear the grains away to refill it.")
@@ -123,6 +136,7 @@ pub fn pour_pinch(kind: Kind, place: Point) -> Bool {
   }
 
   @grains.pour(kind, tools.pinch(kind), place, pouring_spread, edit @rolls)
+  @has_heap = true
   true
 }
 
@@ -132,8 +146,24 @@ pub fn scatter_afresh() {
     @grains.poured == old @grains.poured and Herd.sweep_up.calls.size == 1
   }
 
-  if @grains.poured > 0 { return @grains.sweep_up(edit @rolls) }
-  for kind in Kind.all { @grains.scatter(kind, tools.helping(kind), edit @rolls) }
+  claim not @has_heap
+
+  if @grains.poured > 0 { @grains.sweep_up(edit @rolls) } else { @grains.top_up(edit @rolls) }
+  @has_heap = false
+}
+
+// Sees that there are grains enough for a figure, and that they aren't in a heap.
+pub fn prepare_grains() {
+  spec had_enough = (old @grains).tally().on_gong >= 2000
+  claim Herd.top_up.calls.size == if had_enough { 0 } else { 1 }
+  claim Herd.sweep_up.calls.size == if had_enough and not old @has_heap { 0 } else { 1 }
+  claim if had_enough { @grains.poured == old @grains.poured }
+  claim if had_enough and not old @has_heap { identical(@grains, old @grains) }
+  claim @grains.poured >= 2000
+
+  is_short = @needs_grains
+  if is_short { @grains.top_up(edit @rolls) }
+  if is_short or @has_heap { scatter_afresh() }
 }
 
 pub fn clear_away() {

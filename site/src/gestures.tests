@@ -61,6 +61,7 @@ test "a finger that's dragged off the gong is lifted, and doesn't come back" {
 
 test "the caption says when the fingers barely spare a pattern, since little will move" {
   tab = open_gong()
+  tab.type("Pressure", each("80", "30"))
   tap(tab, 0.3, 0.3)
   tap(tab, -0.5, -0.3)
   expect status(tab).contains("2 fingers down") and status(tab).ends_with(", nearly choked")

@@ -3,6 +3,7 @@ import ./dice { Dice }
 import ./grain { Grain, Kind }
 import ./point { Point }
 import ./shaking { Shaking }
+import ./tools
 
 // Grains that are scattered over the whole gong land within this radius.
 const scatter_radius = 0.97
@@ -71,6 +72,19 @@ pub fn Herd.pour(edit self, kind: Kind, wanted: Size, middle: Point, spread: F64
 
 pub fn Herd.scatter(edit self, kind: Kind, wanted: Size, edit dice: Dice) {
   @pour(kind, wanted, Point {}, scatter_radius, edit dice)
+}
+
+// Scatters more of each kind, until as many have been poured as the table is laid with.
+pub fn Herd.top_up(edit self, edit dice: Dice) {
+  claim every kind in Kind.all {
+    @grains.count(grain => grain.kind == kind)
+      == max((old @grains).count(grain => grain.kind == kind), tools.helping(kind))
+  }
+
+  for kind in Kind.all {
+    missing = tools.helping(kind) - @grains.count(grain => grain.kind == kind)
+    if missing > 0 { @scatter(kind, missing, edit dice) }
+  }
 }
 
 // Gathers up every grain, spilled or not, and sprinkles them over the gong again.

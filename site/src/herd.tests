@@ -125,3 +125,11 @@ test "a hop lands in the same place, whatever the frame rate" {
   shake(edit fast, Shaking {}, 1, edit dice, frame_rate: 144)
   for i, grain in slow.grains { expect grain.place.distance_to(fast.grains[i].place) < 1e-9 }
 }
+
+test "topping up brings each kind to the opening helping, spilled grains and all, and takes none back" {
+  var herd = Herd(), dice = Dice(7)
+  herd.pour(:pepper, 90, Point {}, 0.05, edit dice)
+  herd.pour(:salt, 500, Point { x: 1.15 }, 0.05, edit dice)
+  herd.top_up(edit dice)
+  expect Kind.all.map(kind => herd.grains.count(grain => grain.kind == kind)) == [6000, 4000, 90]
+}

@@ -9,8 +9,10 @@ pub var wanted: Pattern? = none
 
 pub live recipe = if @wanted is some(pattern) { recipes.find(dinner.atlas, pattern) } else { none }
 
-pub live is_met =
+live is_sounding =
   @wanted is not none and dinner.is_rubbing and dinner.favorite == @wanted and not dinner.is_muffled
+
+pub live is_met = @is_sounding and not dinner.needs_pressure and not dinner.needs_grains
 
 // The guest is told to watch them run only while the bow drives that figure at least half as hard
 // as it can.
@@ -30,7 +32,9 @@ tested claim if @recipe is some(steps) and dinner.is_rubbing and dinner.notch ==
     place.distance_to(steps.fingers[i]) <= recipes.snapping_distance
   }
 
-  if is_each_in_its_ring { @is_met }
+  if is_each_in_its_ring {
+    @is_sounding and @is_met == (dinner.pressure >= 50 and dinner.tally.on_gong >= 2000)
+  }
 }
 
 // Asking about the same figure again puts the hint away.
@@ -54,7 +58,9 @@ task put_away_once_met {
 pub fn follow() {
   // Whatever the table was like, the bow is left rubbing firmly, with grains enough for a figure.
   claim if old @recipe is not none {
-    dinner.is_rubbing and dinner.pressure >= 80 and dinner.grains.poured >= 2000
+    dinner.is_rubbing
+      and dinner.pressure == max(old dinner.pressure, 80)
+      and dinner.grains.poured >= 2000
   }
 
   tested claim if @recipe is not none { @is_met }
@@ -63,6 +69,8 @@ pub fn follow() {
   dinner.lift_all_fingers()
   for place in steps.fingers { _ = dinner.rest_finger(place) }
   dinner.rub_at(steps.notch)
+  dinner.set_pressure(max(dinner.pressure, dinner.firm_pressure))
+  dinner.prepare_grains()
 }
 
 // A fine pattern needs its finger within a few pixels of the line, so the hint's ring draws it in.

@@ -1,5 +1,5 @@
 import test_tabs { BrowserTab, becomes_true, css, wait }
-import ./driving { color, open_bare_gong, open_gong, pour, status, tally, tap }
+import ./driving { color, open_bare_gong, open_gong, point, pour, status, tally, tap }
 import ./shape { Atlas }
 import ./hands
 
@@ -66,6 +66,7 @@ test "a hint's rings are painted where the recipe puts the bow and the finger" {
 
 test "a hint isn't met while the fingers all but choke its figure" {
   tab = open_bare_gong()
+  tab.click("Scatter afresh")
   tab.click("Rub the rim")
   tap(tab, 0.3, 0.3)
   tap(tab, 0.1, -0.3)
@@ -156,4 +157,29 @@ test "setting a figure up scatters a heap, and the herd then runs from that figu
   set_up(tab, "Waffle")
   expect tally(tab)[1] >= spilled > 0 and tally(tab)[2] == 4000
   expect reaches_the_book(tab, "Waffle")
+}
+
+test "a hint needs 2,000 grains on the gong, and spilled ones don't count" {
+  set_time_limit(2m)
+  tab = open_bare_gong()
+  pour(tab, "Poppy", 23, 0.0, 0.0)
+  pour(tab, "Pepper", 79, 0.0, 0.0)
+  tab.click("Poppy")
+  point(tab, 0.0, 0.0)
+  tab.pointer_down()
+  point(tab, 0.0, 1.15)
+  wait(120ms)
+  tab.pointer_up()
+  tab.click("Hot cross bun")
+  tap(tab, 1.0, 0.0)
+  expect tally(tab) == [1999, 160, 2159]
+  expect advice(tab) == "Rub at 3 o’clock, with no fingers down. Pour more grains."
+  if each(true, false) {
+    pour(tab, "Pepper", 1, 0.0, 0.0)
+  } else {
+    tab.click("Set it up for me")
+    expect tally(tab) == [10_079, 0, 10_079]
+  }
+
+  expect advice(tab) == "That’s the one. Watch them run."
 }

@@ -37,7 +37,12 @@ pub view Stage() {
     ></canvas>
     <p class="caption" role="status">
       if dinner.is_rubbing {
-        {words.rubbing(dinner.notch, dinner.hand.fingers.size, dinner.favorite, dinner.is_muffled)}
+        {
+          words.rubbing(
+            dinner.notch, dinner.hand.fingers.size, dinner.favorite, dinner.is_muffled,
+            dinner.needs_pressure,
+          )
+        }
       } else {
         {words.lifted(dinner.is_ringing)}
       }

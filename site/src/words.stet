@@ -4,12 +4,19 @@ import ./patterns { Pattern }
 import ./recipes { Recipe }
 
 // `favorite` is the pattern that the bow drives, if the fingers spare any.
-pub fn rubbing(notch: Notch, finger_count: Int, favorite: Pattern?, is_muffled: Bool) -> Text {
+pub fn rubbing(
+  notch: Notch,
+  finger_count: Int,
+  favorite: Pattern?,
+  is_muffled: Bool,
+  needs_pressure: Bool,
+) -> Text {
   place = hands.clock_time(notch)
   pattern = favorite else return "The fingers choke every pattern at {place}. Move one, or lift it."
   fingers = finger_count.with_noun("finger", "fingers")
   how = if finger_count == 0 { "" } else { " with {fingers} down" }
-  note = if is_muffled { "nearly choked" } else { "{pattern.pitch().to_fixed(0)} Hz" }
+  advice = if needs_pressure { ". Press harder for sharper lines." } else { "" }
+  note = if is_muffled { "nearly choked" } else { "{pattern.pitch().to_fixed(0)} Hz{advice}" }
   "Rubbing at {place}{how}: {pattern.title}, {note}"
 }
 
@@ -18,12 +25,15 @@ pub table lifted(is_ringing: Bool) -> Str {
   false => "The bow is lifted. Press the rim to rub it."
 }
 
-pub fn directions(recipe: Recipe) -> Text {
+pub fn directions(recipe: Recipe, needs_pressure: Bool, needs_grains: Bool) -> Text {
   fingers = if recipe.fingers.is_empty() {
     "no fingers down"
   } else {
     "just one finger, in the ring"
   }
 
-  "Rub at {hands.clock_time(recipe.notch)}, with {fingers}."
+  var text = "Rub at {hands.clock_time(recipe.notch)}, with {fingers}."
+  if needs_pressure { text += " Press harder." }
+  if needs_grains { text += " Pour more grains." }
+  text
 }
