@@ -98,6 +98,11 @@ fn set_up(tab: BrowserTab, title: Str) {
   tab.click("Set it up for me")
 }
 
+fn follow_by_hand(tab: BrowserTab, pattern: Pattern) {
+  steps = recipes.find(Atlas(), pattern) else panic("every pattern has a recipe")
+  for place in steps.fingers + [hands.spot_of(steps.notch)] { tap(tab, place.x, place.y) }
+}
+
 fn reaches_the_book(tab: BrowserTab, title: Str) -> Bool {
   becomes_true(20s, () => tab.count("{title}, drawn") == 1)
 }
@@ -182,4 +187,20 @@ test "a hint needs 2,000 grains on the gong, and spilled ones don't count" {
   }
 
   expect advice(tab) == "That’s the one. Watch them run."
+}
+
+test "a figure that's set up is drawn even if the herd crept to it from the bun" {
+  set_time_limit(3m)
+  tab = open_bare_gong()
+  pour(tab, "Salt", 36, 0.0, 0.0)
+  set_up(tab, "Hot cross bun")
+  wait(10s)
+  tab.type("Pressure", "45")
+  tab.click("Ravioli")
+  follow_by_hand(tab, :ravioli)
+  wait(4s)
+  tab.click("Set it up for me")
+  spilled = tally(tab)[1]
+  expect reaches_the_book(tab, "Ravioli")
+  expect tally(tab)[1] >= spilled > 0
 }
