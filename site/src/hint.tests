@@ -204,3 +204,24 @@ test "a figure that's set up is drawn even if the herd crept to it from the bun"
   expect reaches_the_book(tab, "Ravioli")
   expect tally(tab)[1] >= spilled > 0
 }
+
+// Salt is the slowest to run, the bun bares the most metal, and a light bow flings the grains
+// least.
+test "every figure that's set up is in the book within 20 seconds, from a small, bunched herd" {
+  set_time_limit(10m)
+  tab = open_bare_gong()
+  pour(tab, "Salt", 40, 0.0, 0.0)
+  for pattern in each(Pattern.all[1..].chunks(5).list()) {
+    set_up(tab, "Hot cross bun")
+    expect reaches_the_book(tab, "Hot cross bun")
+    wait(5s)
+    tab.type("Pressure", "30")
+    tab.click(pattern.title)
+    follow_by_hand(tab, pattern)
+    wait(2s)
+    spilled = tally(tab)[1]
+    tab.click("Set it up for me")
+    expect reaches_the_book(tab, pattern.title)
+    expect tally(tab)[1] >= spilled > 0 and tally(tab)[2] == 2400
+  }
+}
