@@ -41,6 +41,13 @@ fewer than 2,000 grains on the gong, it pours each kind up to the opening helpin
 already poured, and scatters afresh. Otherwise it pours nothing, and scatters afresh only if a jar
 has poured since the last scattering.
 
+A gong that's then left alone has the figure in the book within 20 seconds, so long as the page is in
+view and gets 20 frames a second. A herd that runs from a coarse figure can stop on too few of the
+new lines. So if the figure isn't in the book after 6, 9 or 12 seconds, the gong gets a knock in the
+middle, with the bow still on it. If it's still missing after 15, the grains are scattered afresh
+even though no jar has poured. Changing the bow, the pressure or the fingers calls this off, and so
+does pouring or clearing away.
+
 ## The rules
 
 **Rubbing favors the patterns that move most at that spot and least under the resting fingers.**

@@ -49,6 +49,9 @@ pub live is_ringing = @plate.loudest() is not none
 pub live needs_pressure = @pressure < least_pressure
 pub live needs_grains = @tally.on_gong < fewest_grains
 
+// This stays the same for as long as the gong is left alone.
+pub live setting = (@is_rubbing, @notch, @pressure, @hand.places(), @tally.poured)
+
 task lay_the_table {
   scatter_afresh()
 
@@ -116,6 +119,11 @@ pub fn strike(place: Point) {
   claim not @is_rubbing
 
   lift_bow()
+  knock(place)
+}
+
+// A blow that leaves the bow at work.
+pub fn knock(place: Point) {
   @plate.strike(place)
   @blows.push(Ripple { middle: place })
 }

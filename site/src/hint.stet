@@ -1,9 +1,16 @@
 // The figure that the guest has asked about, and how to draw it.
+import ./collection
 import ./dinner
 import ./patterns { Pattern }
 import ./point { Point }
 import ./recipes
 import ./rubbing
+
+// A herd that isn't stuck draws any figure in the first of these times. Together, they leave five
+// of the promised twenty seconds for a last scattering.
+const time_to_draw = 6s
+const time_after_a_knock = 3s
+const most_knocks = 3
 
 pub var wanted: Pattern? = none
 
@@ -65,12 +72,29 @@ pub fn follow() {
 
   tested claim if @recipe is not none { @is_met }
 
-  steps = @recipe else return
+  (some(pattern), some(steps)) = (@wanted, @recipe) else return
   dinner.lift_all_fingers()
   for place in steps.fingers { _ = dinner.rest_finger(place) }
   dinner.rub_at(steps.notch)
   dinner.set_pressure(max(dinner.pressure, dinner.firm_pressure))
   dinner.prepare_grains()
+  see_through(pattern)
+}
+
+// A bunched herd can stop on just the nearest lines, and never draw the rest. A few knocks nearly
+// always spread it, and leave the spilled grains where they are.
+action see_through(pattern: Pattern) {
+  restart if running
+
+  as_left = copy dinner.setting
+  for knocks in 0..=most_knocks {
+    await sleep(if knocks == 0 { time_to_draw } else { time_after_a_knock })
+
+    // The grains stand still in a hidden tab, so this waits with them.
+    _ = await Window.next_frame()
+    if collection.drawn.has(pattern) or dinner.setting != as_left { return }
+    if knocks < most_knocks { dinner.knock(Point {}) } else { dinner.scatter_afresh() }
+  }
 }
 
 // A fine pattern needs its finger within a few pixels of the line, so the hint's ring draws it in.

@@ -225,3 +225,51 @@ test "every figure that's set up is in the book within 20 seconds, from a small,
     expect tally(tab)[1] >= spilled > 0 and tally(tab)[2] == 2400
   }
 }
+
+// At two frames a second the gong runs at a tenth of its speed, so the bun isn't drawn in time.
+fn open_stuck_gong() -> BrowserTab {
+  tab = open_bare_gong()
+  tab.set_frame_rate(2)
+  set_up(tab, "Hot cross bun")
+  tab
+}
+
+// The onion moves at the middle, and the bun's notch doesn't drive it.
+fn is_knocked(tab: BrowserTab) -> Bool {
+  tab.attribute(css("[data-tip='Onion']"), "style") is not "--glow: 0;" | "--glow: 0.1;"
+}
+
+test "a figure that's stuck is knocked after 6 seconds, and scattered only after 15" {
+  set_time_limit(2m)
+  tab = open_stuck_gong()
+  expect not becomes_true(5900ms, () => is_knocked(tab))
+  expect becomes_true(1s, () => is_knocked(tab))
+  expect not becomes_true(8900ms, () => tally(tab)[1] == 0)
+  expect becomes_true(2s, () => tally(tab) == [10_024, 0, 10_024])
+}
+
+test "once the guest has taken over, a figure that was set up is neither knocked nor scattered" {
+  set_time_limit(3m)
+  tab = open_stuck_gong()
+  wait(2s)
+  match each("bow", "notch", "pressure", "finger", "jar", "clear") {
+    "bow" => tab.click("Lift the bow")
+    "notch" => tap(tab, -1.0, 0.0)
+    "pressure" => tab.type("Pressure", "75")
+    "finger" => tap(tab, 0.4, 0.4)
+    "jar" => pour(tab, "Salt", 1, 0.0, 0.0)
+    else => tab.click("Clear away")
+  }
+
+  before = tally(tab)
+  expect not becomes_true(20s, () => is_knocked(tab) or tally(tab)[1] < before[1])
+  expect tally(tab)[2] == before[2]
+}
+
+test "a figure that has reached the book isn't knocked" {
+  set_time_limit(2m)
+  tab = open_bare_gong()
+  set_up(tab, "Star anise")
+  expect not becomes_true(7s, () => is_knocked(tab))
+  expect tab.count("Star anise, drawn") == 1
+}
