@@ -1,4 +1,4 @@
-import test_tabs { css, wait }
+import test_tabs { becomes_true, css, wait }
 import ./driving { canvas, color, open_bare_gong, open_gong, pixel_at, point, status, tally, tap }
 
 with test_tabs
@@ -178,4 +178,27 @@ test "however a press is cut short, the pointer no longer holds the bow, a finge
   point(tab, 0.0, 1.1)
   wait(200ms)
   expect tab.screen() == before
+}
+
+test "a held finger stays on its line when the hint goes, until it's dragged out of the ring" {
+  set_time_limit(2m)
+  tab = open_gong()
+  tab.click("Wedding cake")
+  tap(tab, 0.966, 0.259)
+  point(tab, -0.657, -0.094)
+  tab.pointer_down()
+  cake = "Rubbing at half past 3 with 1 finger down: Wedding cake, 841 Hz"
+  expect not becomes_true(4s, () => status(tab) != cake)
+  expect tab.count(css(".hint")) == 0
+  point(tab, -0.654, -0.094)
+  expect status(tab) == cake
+  drags_on = each(false, true)
+  if drags_on { point(tab, 0.3, 0.3) }
+  tab.pointer_up()
+  wait(100ms)
+  expect if drags_on {
+    color(tab, 0.3, 0.3).b > 230 and status(tab) != cake
+  } else {
+    status(tab) == cake
+  }
 }
