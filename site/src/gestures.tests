@@ -202,3 +202,39 @@ test "a held finger stays on its line when the hint goes, until it's dragged out
     status(tab) == cake
   }
 }
+
+type WayIn = pressed | dragged | taken_up | held_first
+type HintEnd = met | put_away | replaced
+
+test "however a ring drew a finger in, and however its hint goes, it holds for just that press" {
+  set_time_limit(5m)
+  (way_in, hint_end) = (each(WayIn.all), each(HintEnd.all))
+  tab = open_bare_gong()
+  if hint_end == :met { tab.click("Scatter afresh") }
+  tap(tab, 0.966, 0.259)
+  if way_in != :held_first { tab.click("Wedding cake") }
+  if way_in == :taken_up { tap(tab, -0.657, -0.094) }
+  if way_in == :dragged { point(tab, 0.3, 0.3) } else { point(tab, -0.6, -0.1) }
+  tab.pointer_down()
+  if way_in == :dragged { point(tab, -0.6, -0.1) }
+  if way_in == :held_first { tab.press_in("Wedding cake", "enter") }
+  match hint_end {
+    :met => wait(3100ms)
+    :put_away => tab.press_in("Put away", "enter")
+    :replaced => tab.press_in("Doily", "enter")
+  }
+
+  expect tab.count(css(".hint"), showing: "Wedding cake") == 0
+
+  // This place in the ring gives another figure, unless the finger is drawn in.
+  for (x, y, is_in_ring) in [(-0.657, -0.094, true), (0.3, 0.3, false), (-0.657, -0.094, true)] {
+    point(tab, x, y)
+    expect status(tab).ends_with("Wedding cake, 841 Hz") == is_in_ring
+  }
+
+  tab.pointer_up()
+  point(tab, -0.6, -0.1)
+  tab.pointer_down()
+  point(tab, -0.657, -0.094)
+  expect status(tab).contains("1 finger down: Sunflower")
+}
