@@ -18,7 +18,8 @@ Chromium.
 - **Tap the face** to rest a finger there. Drag a finger to move it, and tap it to lift it.
 - **Pick the mallet** to strike instead, which lifts the bow, or **a jar** to pour more grains.
 - **Choose a figure** in the book for a hint. Nine come from the bow alone, and the rest need a finger.
-  A finger that's anywhere in the hint's ring is drawn to its middle.
+  A finger that's anywhere in the hint's ring is drawn to its middle. A ring that has drawn in a held
+  finger goes on doing so until that press ends, even if the hint goes first.
 - Sound is off until you turn it on. "How it works" lists the keys, which can do all of this too.
 
 A figure goes in the book once most of the grains are on its lines, and most of its lines have

@@ -6,6 +6,7 @@ import ./grain { Kind }
 import ./hands { Finger, Notch }
 import ./hint
 import ./point { Point }
+import ./recipes
 
 // A press this far from the middle, or further, is on the rim.
 const rim_start = 0.91
@@ -27,7 +28,14 @@ const time_between_pinches = 50ms
 type Held = bow | finger(id: Int) | jar(kind: Kind, place: Point)
 
 // A tap lifts the bow or a finger, but not if that same press has just put it down.
-data Hold { held: Held, start: Point, lifts_on_release: Bool, had_pressure: Bool = false }
+data Hold {
+  held: Held,
+  start: Point,
+  lifts_on_release: Bool,
+  had_pressure: Bool = false,
+  // The rings that have drawn its finger in, latest first. They go on doing so after their hints.
+  rings: List<Point> = [],
+}
 
 var holds = Map<Int, Hold>()
 
@@ -93,6 +101,19 @@ task keep_pouring {
   }
 }
 
+// A held finger comes to a ring by a press, by a drag, or when a hint is asked for around it.
+task remember_rings {
+  restart on @holds.size, dinner.hand.fingers, hint.rings
+
+  for id, hold in copy @holds {
+    finger =
+      dinner.hand.fingers.first_where(finger => hold.held == :finger(finger.id)) else continue
+    if hint.rings.has(finger.place) {
+      @holds[id].rings = [finger.place] + hold.rings.filter(ring => ring != finger.place)
+    }
+  }
+}
+
 // A button that's let go in another window may never be reported.
 task let_go_on_blur {
   loop {
@@ -109,7 +130,7 @@ pub fn drag(event: PointerEvent) {
   @holds[event.id] = Hold { ..hold, lifts_on_release: false }
   match hold.held {
     :bow => if has_left(dinner.notch, place) { dinner.rub_at(hands.nearest_notch(place)) }
-    :finger(id) => dinner.slide_finger(id, hint.snapped(place))
+    :finger(id) => dinner.slide_finger(id, recipes.snapped(place, hint.rings + hold.rings))
     :jar(kind, _) => @holds[event.id].held = :jar(kind, place.kept_within(pouring_reach))
   }
 }

@@ -16,6 +16,9 @@ pub var wanted: Pattern? = none
 
 pub live recipe = if @wanted is some(pattern) { recipes.find(dinner.atlas, pattern) } else { none }
 
+// The middles of the rings that the hint shows for fingers.
+pub live rings: List<Point> = @recipe?.fingers else []
+
 live is_sounding =
   @wanted is not none and dinner.is_rubbing and dinner.favorite == @wanted and not dinner.is_muffled
 
@@ -98,4 +101,4 @@ action see_through(pattern: Pattern) {
 }
 
 // A fine pattern needs its finger within a few pixels of the line, so the hint's ring draws it in.
-pub fn snapped(place: Point) -> Point { @recipe?.snapped(place) else place }
+pub fn snapped(place: Point) -> Point { recipes.snapped(place, @rings) }

@@ -51,6 +51,7 @@ fn lead(atlas: Atlas, pattern: Pattern, recipe: Recipe) -> Int {
   contacts[Int(pattern)].favor() - rival
 }
 
-pub fn Recipe.snapped(self, place: Point) -> Point {
-  @fingers.first_where(finger => finger.distance_to(place) <= snapping_distance) else place
+// Each ring is given by its middle. Where two overlap, the first one wins.
+pub fn snapped(place: Point, rings: [Point]) -> Point {
+  rings.first_where(ring => ring.distance_to(place) <= snapping_distance) else place
 }
