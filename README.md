@@ -49,6 +49,10 @@ middle, with the bow still on it. If it's still missing after 15, the grains are
 even though no jar has poured. Changing the bow, the pressure or the fingers calls this off, and so
 does pouring or clearing away.
 
+Messages show at the top of the window, and never cover a hint or take a press that's meant for the
+gong. On a narrow screen they lie over the gong and let presses through, so those that go by
+themselves have no button there.
+
 ## The rules
 
 **Rubbing favors the patterns that move most at that spot and least under the resting fingers.**

@@ -139,6 +139,22 @@ button.entry { position: relative; display: grid; gap: 0.3rem; width: 100%; padd
 .help kbd { color: var(--cream); font-size: 0.85rem }
 .key-lists { display: grid; grid-template-columns: repeat(auto-fit, minmax(15rem, 1fr)); gap: 1rem 2.5rem }
 
+/* Messages lie over the title, where neither a hint nor the gong can be. Toasts go below a notice. */
+.toasts, .notices { --toasts-inset: 0.25rem auto auto 1rem; width: 17rem }
+.dinner:has(.notices [role="alert"]) .toasts { translate: 0 3.25rem }
+.notices { position: fixed; inset: var(--toasts-inset); z-index: 2 }
+.notices [role="alert"] {
+  display: flex;
+  gap: 0.5rem;
+  align-items: start;
+  margin: 0;
+  padding: 0.35rem 0.5rem 0.35rem 0.75rem;
+  border-radius: var(--radius);
+  color: #10231f;
+  background: var(--cream);
+}
+.notices button { flex: none; height: auto; min-height: 0; margin: 0; padding: 0; border: 0; color: inherit; background: none; text-decoration: underline }
+
 /* With no room for three columns, the gong stays in view while the rest scrolls beside it. */
 @media (width < 68rem) {
   .dinner {
@@ -151,6 +167,13 @@ button.entry { position: relative; display: grid; gap: 0.3rem; width: 100%; padd
     column-gap: 1rem;
   }
   .options { align-content: start; padding-top: 0.75rem; border-top: 1px solid var(--hairline) }
+
+  /* A hint can scroll anywhere but over the stage, so messages go there, and let presses through.
+     Only a notice stays until it's dismissed, and its button is in the corner, clear of the gong. */
+  .toasts, .notices { --toasts-inset: 0.25rem 19rem auto auto; max-width: calc(100% - 19.25rem) }
+  .toasts, .toast, .notices { pointer-events: none }
+  .toast button { display: none }
+  .notices button { pointer-events: auto }
 }
 
 /* On a screen that's upright, the rest scrolls under it. */
@@ -171,6 +194,7 @@ button.entry { position: relative; display: grid; gap: 0.3rem; width: 100%; padd
   }
   .stage canvas { width: min(100%, 54dvh); background: radial-gradient(closest-side, #2c5247 70%, #132a25) }
   .caption { height: auto; min-height: 2lh; padding: 0 1rem; font-size: 1rem }
+  .toasts, .notices { --toasts-inset: 0.25rem 0.25rem auto auto; max-width: calc(100% - 0.5rem) }
   .options { order: 1 }
   .tools .advice { min-height: 0 }
   .book ul { grid-template-columns: repeat(5, 1fr) }

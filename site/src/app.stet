@@ -1,3 +1,4 @@
+import notices { Notices }
 import widgets/toasts
 import widgets/tooltips
 import ./book { Book }
@@ -32,6 +33,7 @@ view Page() {
     <Options/>
     <Book/>
     <tooltips.Tooltips/>
+    <div class="notices"><Notices/><Notices status/></div>
     <toasts.ToastList/>
   </main>
 }
