@@ -166,6 +166,7 @@ button.entry { position: relative; display: grid; gap: 0.3rem; width: 100%; padd
       / minmax(0, 1fr) 17rem;
     column-gap: 1rem;
   }
+  .caption { font-size: min(1.15rem, 2.1vw) }
   .options { align-content: start; padding-top: 0.75rem; border-top: 1px solid var(--hairline) }
 
   /* A hint can scroll anywhere but over the stage, so messages go there, and let presses through.
