@@ -1,18 +1,18 @@
-import test_tabs { BrowserTab, wait }
-import ./driving { color, open_bare_gong, open_gong, point, tap }
+import test_tabs { BrowserTab, TestColor, becomes_true, css, wait }
+import ./driving { canvas, color, open_bare_gong, open_gong, pixel_at, point, status, tap }
 import ./grain { Kind }
 import ./outline
 import ./patterns { Pattern }
+import ./photos { Photo }
 import ./point as geometry { Point }
 import ./shape { Shape }
 
 with test_tabs
 
 // Brass is never as dark as a poppy seed, or as blue as salt.
-fn has_grain(tab: BrowserTab, x: F64, y: F64) -> Bool {
-  pixel = color(tab, x, y)
-  pixel.r < 100 or pixel.b > 150
-}
+fn is_grain(pixel: TestColor) -> Bool { pixel.r < 100 or pixel.b > 150 }
+
+fn has_grain(tab: BrowserTab, x: F64, y: F64) -> Bool { is_grain(color(tab, x, y)) }
 
 // Tries twenty places along a straight line out from the middle.
 fn grains_toward(tab: BrowserTab, x: F64, y: F64) -> Int {
@@ -189,4 +189,34 @@ test "a blow's ripples spread from where the mallet lands, and then go" {
   expect blues_beside(tab, 0.4, 0.4) == mirrored
   wait(600ms)
   expect blues_beside(tab, 0.4, -0.4) == near
+}
+
+test "a saved picture has grains where the page has them, and the cloth in its corners" {
+  set_time_limit(3m)
+  tab = open_gong()
+  tab.click("Startled guest")
+  tab.click("Set it up for me")
+  wait(5s)
+  tab.click("Lift the bow")
+  expect becomes_true(10s, () => status(tab).starts_with("The bow is lifted."))
+  tab.click("Save a picture")
+  wait(500ms)
+  photo = Photo(tab.downloads()[0])
+  side = photo.width
+  expect photo.height == side and F64(side) == tab.bounding_box(css(canvas)).width
+
+  on_lines = lopsided_places(:guest)
+  var saved = List<TestColor>()
+  for place in on_lines + on_lines.map(upside_down) {
+    (left, top) = pixel_at(tab, place.x, place.y)
+    pixel = photo.color_at(left.to_int_clamped(0, side), top.to_int_clamped(0, side))
+    expect pixel == color(tab, place.x, place.y)
+    saved.push(pixel)
+  }
+
+  expect 2 * saved[..on_lines.size].count(is_grain) > on_lines.size
+  expect saved[on_lines.size..].count(is_grain) <= 1
+  for (column, row) in [(0, 0), (side - 1, 0), (0, side - 1), (side - 1, side - 1)] {
+    expect photo.color_at(column, row) == TestColor { r: 0x1c, g: 0x38, b: 0x31, a: 255 }
+  }
 }
