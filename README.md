@@ -125,7 +125,7 @@ to the browser's storage, and that the page sends nothing (`app.stet`).
 Everything else is only tested. That includes turning a press or a key into a place, the length of a
 step, the hints, that every figure can be drawn, and that the page shows the right tally, caption
 and picture. The tests read lopsided figures and heaps back from the canvas, so a mirror image
-fails them. They compare a saved picture with the canvas too. No test checks how high a hop is painted. The tests check
+fails them. They compare a saved picture with the canvas too, and check that each kind of grain is painted above its place in a hop. The tests check
 which notes are sent to the speaker and how loudly, but nobody has listened to them.
 
 ## What's simplified

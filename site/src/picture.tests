@@ -1,5 +1,5 @@
 import test_tabs { BrowserTab, TestColor, becomes_true, css, wait }
-import ./driving { canvas, color, open_bare_gong, open_gong, pixel_at, point, status, tap }
+import ./driving { canvas, color, open_bare_gong, open_gong, pixel_at, point, pour, status, tap }
 import ./grain { Kind }
 import ./outline
 import ./patterns { Pattern }
@@ -219,4 +219,45 @@ test "a saved picture has grains where the page has them, and the cloth in its c
   for (column, row) in [(0, 0), (side - 1, 0), (0, side - 1), (side - 1, side - 1)] {
     expect photo.color_at(column, row) == TestColor { r: 0x1c, g: 0x38, b: 0x31, a: 255 }
   }
+}
+
+// How far down the grains on the gong's right half are painted, on average, in pixels. Each pixel
+// counts by how far it has gone from the bare brass toward the grains' own green.
+fn depth_of_grains(photo: Photo, bare: Photo, green: Int) -> F64 {
+  var total = 0.0, moment = 0.0
+  side = photo.width
+  for row in side / 4..side * 3 / 4 {
+    for column in side / 2..side * 4 / 5 {
+      brass = bare.color_at(column, row).g
+      cover = F64(photo.color_at(column, row).g - brass) / F64(green - brass)
+      total += cover
+      moment += cover * F64(row)
+    }
+  }
+
+  moment / total
+}
+
+// A hopping grain's place moves at a steady pace. So if it were painted there, as a resting one is,
+// each frame would show it half way between the frame before and the frame after.
+test "a grain in the middle of a hop is painted above its place" {
+  set_time_limit(5m)
+  (jar, green, step) = each(("Pepper", 0x17, 100ms), ("Poppy", 0x1a, 50ms), ("Salt", 0xfa, 50ms))
+  tab = open_bare_gong()
+  wait(100ms)
+  tab.click("Save a picture")
+  pour(tab, jar, 1, 0.36, 0.0)
+
+  // The blow's ripples stay on the left half. The grains take off in the frame after it.
+  tab.click("Mallet")
+  tap(tab, -0.8, 0.0)
+  for time in [50ms, step, step] {
+    wait(time)
+    tab.click("Save a picture")
+  }
+
+  [bare, before, middle, after] =
+    tab.downloads().map(file => Photo(file)) else panic("four pictures were saved")
+  depths = [before, middle, after].map(photo => depth_of_grains(photo, bare, green))
+  expect depths[1] < (depths[0] + depths[2]) / 2.0 - 1.5
 }
