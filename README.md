@@ -18,8 +18,8 @@ Chromium.
 - **Tap the face** to rest a finger there. Drag a finger to move it, and tap it to lift it.
 - **Pick the mallet** to strike instead, which lifts the bow, or **a jar** to pour more grains.
 - **Choose a figure** in the book for a hint. Nine come from the bow alone, and the rest need a finger.
-  A finger that's anywhere in the hint's ring is drawn to its middle. A ring that has drawn in a held
-  finger goes on doing so until that press ends, even if the hint goes first.
+  A finger that's anywhere in the hint's ring is drawn to its middle. A ring that has drawn in a
+  held finger goes on doing so until that press ends, even if the hint goes first.
 - Sound is off until you turn it on. "How it works" lists the keys, which can do all of this too.
 
 A figure goes in the book once most of the grains are on its lines, and most of its lines have
@@ -97,6 +97,7 @@ for every herd, whatever is done to it, and for the tally that's made from one. 
   No grain changes its kind.
 - A pour adds as many of its kind as were asked for, or as the jar still holds, and leaves the other
   grains alone. No jar gives more than it holds.
+- Topping up brings each kind to the opening helping, and adds none of a kind that has that many.
 
 Where the metal ends, where poured grains land, and that scattering afresh leaves none on the cloth
 are only tested.
@@ -115,18 +116,24 @@ Stet's experimental model of a page is right:
 
 - In each step the gong is given every finger, and the bow's notch and pressure exactly while it's
   rubbing. The grains are then shaken once, for the same time.
-- A blow lifts the bow, and strikes the gong once at the place that it's given. A jar that isn't
+- The mallet lifts the bow, and strikes the gong once at the place that it's given. A jar that isn't
   empty pours one pinch, of the kind and at the place that it's given.
 - Clearing away leaves no grains, and leaves the bow and the fingers alone.
+- "Set it up for me" takes these two steps, once each (`hint.stet`). One raises a pressure below 80%
+  to 80%, and leaves a higher one. The other tops the grains up exactly when fewer than 2,000 are on
+  the gong, scatters them exactly then or if a pour has been noted, and otherwise leaves them as they
+  are. Each pour is noted, and scattering afresh clears the note. That nothing else touches the note
+  is only tested.
 
 The compiler checks that nothing else steps the gong or the grains, that only saving the book writes
 to the browser's storage, and that the page sends nothing (`app.stet`).
 
 Everything else is only tested. That includes turning a press or a key into a place, the length of a
-step, the hints, that every figure can be drawn, and that the page shows the right tally, caption
-and picture. The tests read lopsided figures and heaps back from the canvas, so a mirror image
-fails them. They compare a saved picture with the canvas too, and check that each kind of grain is painted above its place in a hop. The tests check
-which notes are sent to the speaker and how loudly, but nobody has listened to them.
+step, when a hint is met, its rings, that every figure that's set up is drawn within 20 seconds,
+where messages lie, and that the page shows the right tally, caption and picture. The tests read
+lopsided figures and heaps back from the canvas, so a mirror image fails them. They compare a saved
+picture with the canvas too, and check that each kind of grain is painted above its place in a hop.
+The tests check which notes are sent to the speaker and how loudly, but nobody has listened to them.
 
 ## What's simplified
 

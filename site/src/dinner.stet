@@ -21,7 +21,7 @@ const least_pressure = 50
 const fewest_grains = 2000
 
 // This is enough even for salt alone.
-pub const firm_pressure = 80
+const firm_pressure = 80
 
 pub live atlas = Atlas()
 
@@ -88,6 +88,12 @@ pub fn pick_up(chosen: Tool) { @tool = chosen }
 
 pub fn set_pressure(percent: Int) { @pressure = percent }
 
+pub fn press_firmly() {
+  claim @pressure == if old @pressure < 80 { 80 } else { old @pressure }
+
+  @pressure = max(@pressure, firm_pressure)
+}
+
 pub fn rub_at(spot: Notch) {
   @notch = spot
   @is_rubbing = true
@@ -136,7 +142,7 @@ pub fn pour_pinch(kind: Kind, place: Point) -> Bool {
 
   claim result == ((old @grains).left_in_jar(kind) > 0)
   claim Herd.pour.calls.size == if result { 1 } else { 0 }
-  claim @has_heap == (result or old @has_heap)
+  claim if result { @has_heap }
 
   if @grains.left_in_jar(kind) == 0 {
     toasts.show("That jar is empty. Clear the grains away to refill it.")

@@ -62,6 +62,11 @@ pub fn Herd.pour(edit self, kind: Kind, wanted: Size, middle: Point, spread: F64
     == old @poured + min(wanted, kind.jar - (old @grains).count(grain => grain.kind == kind))
   claim every i, before in old @grains { identical(@grains[i], before) }
   claim every i in old @poured..@poured { @grains[i].kind == kind }
+  claim every other in Kind.all {
+    @grains.count(grain => grain.kind == other)
+      == (old @grains).count(grain => grain.kind == other)
+        + if other == kind { @poured - old @poured } else { 0 }
+  }
 
   for _ in 0..min(wanted, @left_in_jar(kind)) {
     place = middle + dice.in_disc(spread)
@@ -81,7 +86,15 @@ pub fn Herd.top_up(edit self, edit dice: Dice) {
       == max((old @grains).count(grain => grain.kind == kind), tools.helping(kind))
   }
 
-  for kind in Kind.all {
+  claim @poured >= 2000
+
+  for done, kind in Kind.all {
+    invariant every i, other in Kind.all {
+      had = (old @grains).count(grain => grain.kind == other)
+      @grains.count(grain => grain.kind == other)
+        == if i < done { max(had, tools.helping(other)) } else { had }
+    }
+
     missing = tools.helping(kind) - @grains.count(grain => grain.kind == kind)
     if missing > 0 { @scatter(kind, missing, edit dice) }
   }

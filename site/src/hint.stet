@@ -68,18 +68,17 @@ task put_away_once_met {
 pub fn follow() {
   // Whatever the table was like, the bow is left rubbing firmly, with grains enough for a figure.
   claim if old @recipe is not none {
-    dinner.is_rubbing
-      and dinner.pressure == max(old dinner.pressure, 80)
-      and dinner.grains.poured >= 2000
+    dinner.press_firmly.calls.size == 1 and dinner.prepare_grains.calls.size == 1
   }
 
+  // The prover loses track of the vars across a toast or an action.
   tested claim if @recipe is not none { @is_met }
 
   (some(pattern), some(steps)) = (@wanted, @recipe) else return
   dinner.lift_all_fingers()
   for place in steps.fingers { _ = dinner.rest_finger(place) }
   dinner.rub_at(steps.notch)
-  dinner.set_pressure(max(dinner.pressure, dinner.firm_pressure))
+  dinner.press_firmly()
   dinner.prepare_grains()
   see_through(pattern)
 }

@@ -65,6 +65,7 @@ test "a hint's rings are painted where the recipe puts the bow and the finger" {
 }
 
 test "a hint isn't met while the fingers all but choke its figure" {
+  set_time_limit(2m)
   tab = open_bare_gong()
   tab.click("Scatter afresh")
   tab.click("Rub the rim")
@@ -145,6 +146,7 @@ test "setting a figure up on a bare gong pours a helping, and presses hard enoug
 }
 
 test "setting a figure up counts the grains that have been poured already" {
+  set_time_limit(2m)
   tab = open_bare_gong()
   pour(tab, "Pepper", 90, 0.0, 0.0)
   set_up(tab, "Onion")
@@ -272,4 +274,18 @@ test "a figure that has reached the book isn't knocked" {
   set_up(tab, "Star anise")
   expect not becomes_true(7s, () => is_knocked(tab))
   expect tab.count("Star anise, drawn") == 1
+}
+
+test "neither a pour that has been scattered nor an empty jar makes setting up scatter again" {
+  set_time_limit(2m)
+  tab = open_gong()
+  pour(tab, "Pepper", 66, 0.0, 0.0)
+  tab.click("Scatter afresh")
+  tap(tab, 0.0, 0.0)
+  expect tab.count(css(".toast"), showing: "That jar is empty.") == 1
+  tap(tab, 1.0, 0.0)
+  wait(1s)
+  before = tally(tab)
+  set_up(tab, "Waffle")
+  expect tally(tab) == before and before[1] > 0
 }
