@@ -2,7 +2,8 @@
 
 Poppy seeds, salt and peppercorns lie on a flat dinner gong. Rub its edge, and they race for the
 lines that stay still. Rest a finger on it, and the whole herd bolts into a new figure. There are
-twenty figures to draw, and the page keeps a book of those that you've managed.
+twenty figures to draw, and the page keeps a book of those that you've managed. Then roll the mallet,
+which sounds a whole chord, and thin it finger by finger to earn each figure's mark.
 
 It's a web page written in Stet. Stet's pages are experimental, and this one has been tried only in
 Chromium.
@@ -17,6 +18,7 @@ Chromium.
 - **Press or drag on the rim** to put the bow at one of 24 notches. It rubs until you tap it again.
 - **Tap the face** to rest a finger there. Drag a finger to move it, and tap it to lift it.
 - **Pick the mallet** to strike instead, which lifts the bow, or **a jar** to pour more grains.
+- **Hold the mallet down** for half a second, or press "Roll the mallet" or R, for a drum roll.
 - **Choose a figure** in the book for a hint. Nine come from the bow alone, and the rest need a finger.
   A finger that's anywhere in the hint's ring is drawn to its middle. A ring that has drawn in a
   held finger goes on doing so until that press ends, even if the hint goes first.
@@ -30,9 +32,25 @@ tries again for as long as it's open.
 if there are none. "Clear away" refills the jars, and starts the count from zero. Neither can be
 undone, and a reload doesn't bring back the grains. That's by design.
 
+### Rolling
+
+A roll follows the pointer that started it, to at most 0.9 radii from the middle, and goes on once
+that's let go, whatever tool is picked next. The button starts it where it last rolled, and R at the
+keyboard's aim. Starting a roll lifts the bow. Rubbing ends it, and so does a blow of the mallet.
+
+A pattern's favor is its motion at the mallet, less twice its motion under all the fingers. A roll
+drives every pattern whose favor is above zero: at the pressure, times its favor, divided by the
+total of those favors, or by 0.2 if that's more. The caption names the most favored first, and the
+earlier in the book on a tie. The book's bars and crosses show the roll while it lasts.
+
+A figure earns a mallet mark when a roll drives it alone, not nearly choked, and the grains draw it.
+It then counts as drawn too. Marks are kept as safely as figures, and an older book opens with none.
+
 ### Hints
 
-A hint is met, and goes three seconds later, once its pattern sounds with a pressure of at least 50%
+A hint has two sides, "Rub it" and "Roll it", and opens on the second during a roll.
+
+"Rub it" is met, and goes three seconds later, once its pattern sounds with a pressure of at least 50%
 and at least 2,000 grains on the gong. Until then it says which of those are lacking, and below 50%
 a caption that gives a pitch says to press harder too. That isn't all that the book needs: if you set
 a figure up by hand, you may still have to scatter a heap, or press harder on salt alone.
@@ -48,6 +66,13 @@ new lines. So if the figure isn't in the book after 6, 9 or 12 seconds, the gong
 middle, with the bow still on it. If it's still missing after 15, the grains are scattered afresh
 even though no jar has poured. Changing the bow, the pressure or the fingers calls this off, and so
 does pouring or clearing away.
+
+"Roll it" is met once the roll drives its figure alone, not nearly choked, with the same pressure and
+grains. It places no finger. "Start the roll" lifts the fingers, rolls at a good place for the
+figure, and provides pressure and grains as setting up does. While the roll is there, "Show me a
+finger" adds a ring at each press, three at most, until a finger in each would leave the figure
+alone. From the moment that this side is met, the same knocks and scattering see its mark through,
+so at 80% or more a gong that's left alone has the mark within 20 seconds.
 
 Messages show at the top of the window, and never cover a hint or take a press that's meant for the
 gong. On a narrow screen they lie over the gong and let presses through, so those that go by
