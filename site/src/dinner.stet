@@ -1,7 +1,7 @@
 // What's on the table, and all that the guest can do to it.
 import widgets/toasts
 import ./dice { Dice }
-import ./gong { Gong, Rub }
+import ./gong { Drive, Gong }
 import ./grain { Kind }
 import ./hands { Hand, Notch }
 import ./herd { Herd }
@@ -42,7 +42,7 @@ var has_heap = false
 var rolls = Dice(u32(Random.below(1_000_000_000)))
 
 pub live tally = @grains.tally()
-pub live contacts = gong.contacts(@atlas, @notch, @hand.places())
+pub live contacts = gong.contacts(@atlas, hands.spot_of(@notch), @hand.places())
 pub live favorite = gong.favorite(@atlas, @notch, @hand.places())
 pub live is_muffled = rubbing.shares(@contacts).all(share => share < rubbing.full / 2)
 pub live is_ringing = @plate.loudest() is not none
@@ -63,7 +63,7 @@ pub fn advance(seconds: F64) {
   // In every frame, the gong is given every finger, and the bow exactly while it's rubbing.
   claim Gong.ring.calls.size == 1
   claim before Gong.ring(_, elapsed, bow, fingers) {
-    held = Rub { notch: old @notch, pressure: F64(old @pressure) / 100.0 }
+    held = Drive.rub(old @notch, F64(old @pressure) / 100.0)
     identical(elapsed, seconds)
       and identical(fingers, (old @hand).places())
       and identical(bow, if old @is_rubbing { some(held) } else { none })
@@ -77,7 +77,7 @@ pub fn advance(seconds: F64) {
 
   claim before Gong.shaking(_) { Gong.ring returned _ }
 
-  rub = Rub { notch: @notch, pressure: F64(@pressure) / 100.0 }
+  rub = Drive.rub(@notch, F64(@pressure) / 100.0)
   @plate.ring(seconds, if @is_rubbing { some(rub) } else { none }, @hand.places())
   @grains.advance(seconds, @plate.shaking(), edit @rolls)
   for edit blow in @blows { blow.age += seconds }

@@ -1,6 +1,6 @@
 import math { pi }
 import ./dice { Dice }
-import ./gong { Gong, Rub }
+import ./gong { Drive, Gong }
 import ./herd { Herd }
 import ./outline { still_lines }
 import ./patterns { Pattern }
@@ -25,7 +25,7 @@ test "every figure has a recipe, and following them in turn draws each one and n
     recipe = recipes.find(atlas, pattern) else panic("there's no recipe for {pattern.title}")
     expect gong.favorite(atlas, recipe.notch, recipe.fingers) == pattern
     for _ in 0..8 * 20 {
-      plate.ring(0.05, Rub { notch: recipe.notch, pressure: 0.8 }, recipe.fingers)
+      plate.ring(0.05, Drive.rub(recipe.notch, 0.8), recipe.fingers)
       herd.advance(0.05, plate.shaking(), edit dice)
     }
 

@@ -8,7 +8,7 @@ import ./shape { Atlas }
 
 // These rates are per second, as in exp(-rate × seconds).
 const swell_rate = 7.0
-const bow_damping = 7.0
+const drive_damping = 7.0
 const finger_damping = 30.0
 const jolt_fading = 3.0
 
@@ -17,8 +17,8 @@ const mallet_force = 0.55
 // A pattern that has faded to this level has stopped.
 const faintest = 0.004
 
-// The bow at work. Its pressure is from 0 to 1.
-pub data Rub { notch: Notch, pressure: F64 }
+// What keeps the gong sounding. A pressure is from 0 to 1.
+pub type Drive = rub(notch: Notch, pressure: F64)
 
 pub type Gong { pub readonly atlas: Atlas, levels: List<F64>, jolt: F64 = 0.0 }
   claim @levels.size == Pattern.all.size
@@ -61,41 +61,45 @@ fn in_millionths(amount: F64) -> Motion {
   (amount * F64(rubbing.full)).to_int_clamped(0, 100 * rubbing.full)
 }
 
-// What each pattern meets at the bow and the fingers, in the order of `Pattern.all`.
-pub fn contacts(atlas: Atlas, notch: Notch, fingers: [Point]) -> List<Contact> {
+// What each pattern meets at the spot that's played and at the fingers, in the order of
+// `Pattern.all`.
+pub fn contacts(atlas: Atlas, spot: Point, fingers: [Point]) -> List<Contact> {
   claim never panics
 
-  // Each pattern is measured by its own shape, at the bow's own notch and under every finger.
+  // Each pattern is measured by its own shape, at that very spot and under every finger.
   claim result.size == Pattern.all.size
   claim every i, pattern in Pattern.all {
     shape = atlas.shape(pattern)
-    result[i].at_bow == in_millionths([hands.spot_of(notch)].sum(spot => shape.rise_at(spot).abs()))
+    result[i].at_spot == in_millionths([spot].sum(place => shape.rise_at(place).abs()))
       and result[i].under_fingers
         == in_millionths(fingers.sum(finger => shape.rise_at(finger).abs()))
   }
 
-  spot = hands.spot_of(notch)
   Pattern.all.map(pattern => Contact {
-    at_bow: in_millionths(motion(atlas, pattern, [spot])),
+    at_spot: in_millionths(motion(atlas, pattern, [spot])),
     under_fingers: in_millionths(motion(atlas, pattern, fingers)),
   })
 }
 
 // The pattern that a bow would lock on to, or none if the fingers choke them all.
 pub fn favorite(atlas: Atlas, notch: Notch, fingers: [Point]) -> Pattern? {
-  spec met = contacts(atlas, notch, fingers)
+  spec met = contacts(atlas, hands.spot_of(notch), fingers)
   claim (result is none) == every contact in met { rubbing.margin(contact) <= 0 }
   claim if result is some(pattern) {
     every contact in met { rubbing.margin(contact) <= rubbing.margin(met[Int(pattern)]) }
   }
 
-  Pattern.all[try rubbing.leader(contacts(atlas, notch, fingers))]
+  Pattern.all[try rubbing.leader(contacts(atlas, hands.spot_of(notch), fingers))]
 }
 
-// The level at which the bow would hold each pattern.
-fn Gong.driven_levels(self, rub: Rub, fingers: [Point]) -> List<F64> {
-  shares = rubbing.shares(contacts(@atlas, rub.notch, fingers))
-  shares.map(share => rub.pressure * F64(share) / F64(rubbing.full))
+// The level at which the drive would hold each pattern.
+fn Gong.driven_levels(self, drive: Drive, fingers: [Point]) -> List<F64> {
+  (shares, force) = match drive {
+    :rub(notch, pressure) =>
+      (rubbing.shares(contacts(@atlas, hands.spot_of(notch), fingers)), pressure)
+  }
+
+  shares.map(share => force * F64(share) / F64(rubbing.full))
 }
 
 // Left to themselves, the high notes die first.
@@ -109,15 +113,17 @@ pub proof fn high_notes_fade_first(low: Pattern, high: Pattern) {
   claim fading_rate(:cake) > 2.0 * fading_rate(:bun)
 }
 
-pub fn Gong.ring(edit self, seconds: F64, rub: Rub?, fingers: [Point]) {
+pub fn Gong.ring(edit self, seconds: F64, drive: Drive?, fingers: [Point]) {
   // The drive is shared out once, by what's met at the bow's own notch and under every finger.
-  claim rubbing.shares.calls.size == if rub is none { 0 } else { 1 }
+  claim rubbing.shares.calls.size == if drive is some(:rub(..)) { 1 } else { 0 }
   claim before rubbing.shares(met) {
-    rub is some(bow) and identical(met, contacts(old @atlas, bow.notch, fingers))
+    drive is some(:rub(notch, _))
+      and identical(met, contacts(old @atlas, hands.spot_of(notch), fingers))
   }
 
-  targets = rub.map(bow => @driven_levels(bow, fingers)) else List.filled(@levels.size, 0.0)
-  damping = if rub is none { 0.0 } else { bow_damping }
+  targets =
+    drive.map(at_work => @driven_levels(at_work, fingers)) else List.filled(@levels.size, 0.0)
+  damping = if drive is none { 0.0 } else { drive_damping }
   @jolt *= (-jolt_fading * seconds).exp()
   for i, pattern in Pattern.all {
     touched = motion(@atlas, pattern, fingers)

@@ -1,8 +1,8 @@
 import math { pi }
 import ./outline
 
-fn ring_for(edit gong: Gong, seconds: Int, rub: Rub?, fingers: [Point]) {
-  for _ in 0..seconds * 20 { gong.ring(0.05, rub, fingers) }
+fn ring_for(edit gong: Gong, seconds: Int, drive: Drive?, fingers: [Point]) {
+  for _ in 0..seconds * 20 { gong.ring(0.05, drive, fingers) }
 }
 
 // This goes by the formula, and not by the grid that the gong reads.
@@ -16,7 +16,7 @@ test "a rub brings out the pattern that moves most at the bow and least under th
     for count in 0..=2 {
       fingers = List.filled_by(count, i => Point.at(F64(notch + 3 * i), 0.3 + F64(i) * 0.4))
       var gong = Gong(atlas)
-      ring_for(edit gong, 2, Rub { notch, pressure: 1.0 }, fingers)
+      ring_for(edit gong, 2, Drive.rub(notch, 1.0), fingers)
       favors = Pattern.all.map(pattern => {
         exact_motion(pattern, hands.spot_of(notch))
           - 2.0 * fingers.sum(finger => exact_motion(pattern, finger))
@@ -35,7 +35,7 @@ test "a rub brings out the pattern that moves most at the bow and least under th
 test "the bow holds its favorite at the level of its pressure, and the note dies once it's lifted" {
   var gong = Gong(Atlas())
   expect gong.loudest() is none and gong.shaking().at(Point { x: 0.5 }) == 0.0
-  ring_for(edit gong, 2, Rub { notch: 0, pressure: 0.6 }, [])
+  ring_for(edit gong, 2, Drive.rub(0, 0.6), [])
   favorite = gong.loudest() else panic("the gong is sounding")
   expect gong.level(favorite).is_near(0.6, 0.001)
   ring_for(edit gong, 1, none, [])
@@ -77,9 +77,9 @@ test "downhill leads toward a still line" {
 
 test "a new note jolts the gong, and a steady one doesn't" {
   var gong = Gong(Atlas())
-  gong.ring(0.1, Rub { notch: 0, pressure: 1.0 }, [])
+  gong.ring(0.1, Drive.rub(0, 1.0), [])
   expect gong.shaking().jolt > 0.9
-  ring_for(edit gong, 2, Rub { notch: 0, pressure: 1.0 }, [])
+  ring_for(edit gong, 2, Drive.rub(0, 1.0), [])
   expect gong.shaking().jolt < 0.01
 }
 
@@ -99,11 +99,11 @@ test "every one of five fingers counts, for every pattern at every notch" {
   for notch in 0..hands.notch_count {
     fingers = List.filled_by(5, i => Point.at(F64(notch + 4 * i), 0.15 + 0.2 * F64(i)))
     for count in 0..=5 {
-      for i, contact in contacts(atlas, notch, fingers[..count]) {
+      for i, contact in contacts(atlas, hands.spot_of(notch), fingers[..count]) {
         pattern = Pattern.all[i]
-        at_bow = exact_motion(pattern, Point.at(F64(notch) * pi / 12.0, 1.0))
+        at_spot = exact_motion(pattern, Point.at(F64(notch) * pi / 12.0, 1.0))
         under_fingers = fingers[..count].sum(finger => exact_motion(pattern, finger))
-        expect (F64(contact.at_bow) / 1e6).is_near(at_bow, 0.02)
+        expect (F64(contact.at_spot) / 1e6).is_near(at_spot, 0.02)
         expect (F64(contact.under_fingers) / 1e6).is_near(under_fingers, 0.02 * F64(count))
       }
     }
@@ -112,7 +112,7 @@ test "every one of five fingers counts, for every pattern at every notch" {
 
 test "any one of five fingers kills the bun, rubbed or ringing, though the other four spare it" {
   var gong = Gong(Atlas())
-  rub = Rub { notch: 6, pressure: 1.0 }
+  rub = Drive.rub(6, 1.0)
   var fingers = List.filled_by(5, i => Point.at(pi / 4.0, 0.2 + 0.15 * F64(i)))
   ring_for(edit gong, 1, rub, fingers)
   expect gong.loudest() == :bun and gong.level(:bun) > 0.9
@@ -126,7 +126,7 @@ test "the pattern that the caption names is the one that sounds loudest" {
   var gong = Gong(atlas)
   for notch in 0..hands.notch_count {
     fingers = List.filled_by(notch % 3, i => Point.at(F64(notch + 3 * i), 0.3 + F64(i) * 0.4))
-    ring_for(edit gong, 2, Rub { notch, pressure: 0.8 }, fingers)
+    ring_for(edit gong, 2, Drive.rub(notch, 0.8), fingers)
     expect gong.loudest() == favorite(atlas, notch, fingers)
   }
 }
@@ -159,15 +159,15 @@ test "a steady rub holds every pattern at its share, and silences what was ringi
   fingers = [Point { x: 0.2, y: -0.5 }]
   for notch in 0..hands.notch_count {
     gong.strike(Point { x: 0.3, y: 0.6 })
-    ring_for(edit gong, 2, Rub { notch, pressure: 0.5 }, fingers)
-    for i, share in rubbing.shares(contacts(atlas, notch, fingers)) {
+    ring_for(edit gong, 2, Drive.rub(notch, 0.5), fingers)
+    for i, share in rubbing.shares(contacts(atlas, hands.spot_of(notch), fingers)) {
       expect levels_of(gong)[i].is_near(0.5 * F64(share) / 1e6, 1e-4)
     }
   }
 }
 
 test "the ringing keeps the same time, whatever the frame rate" {
-  rub = each(some(Rub { notch: 5, pressure: 0.8 }), none)
+  rub = each(some(Drive.rub(5, 0.8)), none)
   var slow = Gong(Atlas())
   slow.strike(Point { x: 0.3, y: 0.6 })
   var fast = copy slow
@@ -199,7 +199,7 @@ test "whatever is played, only the bow and the mallet add sound, and no finger e
     match move {
       :rub(notch, percent, fingers, ms) => {
         pressure = F64(percent) / 100.0
-        gong.ring(F64(ms) / 1000.0, Rub { notch, pressure }, fingers.map(place_of))
+        gong.ring(F64(ms) / 1000.0, Drive.rub(notch, pressure), fingers.map(place_of))
         for pattern in Pattern.all {
           expect gong.level(pattern) <= max(before.level(pattern), pressure) + 1e-12
         }
@@ -243,7 +243,7 @@ test "a finger on any of a pattern's still lines never kills it, wherever the bo
     expect places.size >= 20
     for run in places.chunks(places.size / 10) {
       for notch in 0..hands.notch_count {
-        expect not contacts(atlas, notch, [run[0]])[Int(pattern)].is_killed()
+        expect not contacts(atlas, hands.spot_of(notch), [run[0]])[Int(pattern)].is_killed()
       }
     }
   }

@@ -42,7 +42,7 @@ fn finger_places(atlas: Atlas, pattern: Pattern) -> List<Point> {
 
 // How far the pattern is ahead of its closest rival, or of silence if they're all dead.
 fn lead(atlas: Atlas, pattern: Pattern, recipe: Recipe) -> Int {
-  contacts = gong.contacts(atlas, recipe.notch, recipe.fingers)
+  contacts = gong.contacts(atlas, hands.spot_of(recipe.notch), recipe.fingers)
   var rival = 0
   for i, contact in contacts {
     if i != Int(pattern) { rival = max(rival, contact.favor()) }

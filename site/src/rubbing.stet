@@ -18,21 +18,21 @@ const gain = 5
 // For each step by which a rival's murmur falls, it trails the favorite by this much more.
 const murmur_falloff = 4
 
-// A pattern that moves less than this at the bow is as good as still there. Even a finger on its
+// A pattern that moves less than this at the spot is as good as still there. Even a finger on its
 // own still line might outweigh that, since motion is read from a grid.
 const least_to_kill = 80_000
 
 pub type Motion = Int where 0 <= it <= 100 * full
 pub type Share = Int where 0 <= it <= full
 
-// How much one pattern moves at the bow, and under all the fingers together.
-pub data Contact { at_bow: Motion, under_fingers: Motion }
+// How much one pattern moves at the spot that's played, and under all the fingers together.
+pub data Contact { at_spot: Motion, under_fingers: Motion }
 
 // A pattern can sound only while this is above zero.
 pub fn Contact.favor(self) -> Int {
   claim result == margin(self)
 
-  @at_bow - grip * @under_fingers
+  @at_spot - grip * @under_fingers
 }
 
 // Whether the fingers are to blame for its silence.
@@ -42,19 +42,19 @@ pub fn Contact.is_killed(self) -> Bool {
     margin(self) <= 0 and margin(Contact { ..self, under_fingers: 0 }) > 0
   }
 
-  // Any pattern that's lively at the bow and can't sound has been killed.
-  claim if 10 * @at_bow >= full and margin(self) <= 0 { result }
+  // Any pattern that's lively at the spot and can't sound has been killed.
+  claim if 10 * @at_spot >= full and margin(self) <= 0 { result }
 
-  @at_bow >= least_to_kill and @favor() <= 0
+  @at_spot >= least_to_kill and @favor() <= 0
 }
 
 // It moves no less at the bow than the other does, and no more under the fingers.
 spec fn is_as_well_placed(one: Contact, other: Contact) -> Bool {
-  one.at_bow >= other.at_bow and one.under_fingers <= other.under_fingers
+  one.at_spot >= other.at_spot and one.under_fingers <= other.under_fingers
 }
 
 // The claims' own measure of a pattern, which is kept apart from `favor` so that it checks it.
-pub spec fn margin(contact: Contact) -> Int { contact.at_bow - 2 * contact.under_fingers }
+pub spec fn margin(contact: Contact) -> Int { contact.at_spot - 2 * contact.under_fingers }
 
 // How strongly the bow drives each pattern.
 pub fn shares(contacts: [Contact]) -> List<Share> {
@@ -91,12 +91,12 @@ pub fn shares(contacts: [Contact]) -> List<Share> {
 
   // A pattern gets nothing if it's still at the bow, or moves half as much under the fingers.
   claim every i, contact in contacts {
-    if 2 * contact.under_fingers >= contact.at_bow { result[i] == 0 }
+    if 2 * contact.under_fingers >= contact.at_spot { result[i] == 0 }
   }
 
   // The gong never sulks: while the fingers spare some lively pattern, one is driven in full.
   claim every contact in contacts {
-    if contact.at_bow - 2 * contact.under_fingers >= 200_000 { result.has(full) }
+    if contact.at_spot - 2 * contact.under_fingers >= 200_000 { result.has(full) }
   }
 
   best = contacts.map(contact => contact.favor()).max() else return []

@@ -1,4 +1,4 @@
-fn contact(at_bow: Motion, under_fingers: Motion) -> Contact { Contact { at_bow, under_fingers } }
+fn contact(at_spot: Motion, under_fingers: Motion) -> Contact { Contact { at_spot, under_fingers } }
 
 test "with no fingers, the pattern that moves most at the bow leads, and a close one murmurs" {
   expect shares([contact(900_000, 0), contact(full, 0), contact(100_000, 0), contact(0, 0)])
