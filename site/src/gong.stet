@@ -1,7 +1,8 @@
-// The ringing of the gong: how loudly each pattern sounds, as it's rubbed, struck and touched.
+// The ringing of the gong: how loudly each pattern sounds, as it's played and touched.
 import ./hands { Notch }
 import ./patterns { Pattern }
 import ./point { Point }
+import ./rolling
 import ./rubbing { Contact, Motion }
 import ./shaking { Shaking, Voice }
 import ./shape { Atlas }
@@ -18,7 +19,7 @@ const mallet_force = 0.55
 const faintest = 0.004
 
 // What keeps the gong sounding. A pressure is from 0 to 1.
-pub type Drive = rub(notch: Notch, pressure: F64)
+pub type Drive = rub(notch: Notch, pressure: F64) | roll(spot: Point, pressure: F64)
 
 pub type Gong { pub readonly atlas: Atlas, levels: List<F64>, jolt: F64 = 0.0 }
   claim @levels.size == Pattern.all.size
@@ -97,6 +98,7 @@ fn Gong.driven_levels(self, drive: Drive, fingers: [Point]) -> List<F64> {
   (shares, force) = match drive {
     :rub(notch, pressure) =>
       (rubbing.shares(contacts(@atlas, hands.spot_of(notch), fingers)), pressure)
+    :roll(spot, pressure) => (rolling.shares(contacts(@atlas, spot, fingers)), pressure)
   }
 
   shares.map(share => force * F64(share) / F64(rubbing.full))
@@ -114,11 +116,17 @@ pub proof fn high_notes_fade_first(low: Pattern, high: Pattern) {
 }
 
 pub fn Gong.ring(edit self, seconds: F64, drive: Drive?, fingers: [Point]) {
-  // The drive is shared out once, by what's met at the bow's own notch and under every finger.
+  // A rub is shared out once, by what's met at the bow's own notch and under every finger.
   claim rubbing.shares.calls.size == if drive is some(:rub(..)) { 1 } else { 0 }
   claim before rubbing.shares(met) {
     drive is some(:rub(notch, _))
       and identical(met, contacts(old @atlas, hands.spot_of(notch), fingers))
+  }
+
+  // A roll is shared out in its own way, by what's met at the mallet and under every finger.
+  claim rolling.shares.calls.size == if drive is some(:roll(..)) { 1 } else { 0 }
+  claim before rolling.shares(met) {
+    drive is some(:roll(spot, _)) and identical(met, contacts(old @atlas, spot, fingers))
   }
 
   targets =

@@ -167,12 +167,12 @@ test "a steady rub holds every pattern at its share, and silences what was ringi
 }
 
 test "the ringing keeps the same time, whatever the frame rate" {
-  rub = each(some(Drive.rub(5, 0.8)), none)
+  drive = each(some(Drive.rub(5, 0.8)), some(Drive.roll(Point { x: 0.4, y: 0.5 }, 0.8)), none)
   var slow = Gong(Atlas())
   slow.strike(Point { x: 0.3, y: 0.6 })
   var fast = copy slow
-  for _ in 0..4 { slow.ring(0.05, rub, [Point { x: 0.5 }]) }
-  for _ in 0..40 { fast.ring(0.005, rub, [Point { x: 0.5 }]) }
+  for _ in 0..4 { slow.ring(0.05, drive, [Point { x: 0.5 }]) }
+  for _ in 0..40 { fast.ring(0.005, drive, [Point { x: 0.5 }]) }
   expect slow.loudest() is not none
   for pattern in Pattern.all {
     expect slow.level(pattern).is_near(fast.level(pattern), 1e-9)
@@ -183,7 +183,13 @@ type Percent = Int where 0 <= it <= 100
 type FrameMs = Int where 0 <= it <= 50
 data Spot { around: Percent, out: Percent }
 type Spots = List<Spot> where it.size <= 5
-type Move = rub(Notch, Percent, Spots, FrameMs) | ring_on(Spots, FrameMs) | strike(Spot)
+
+type Move =
+  | rub(Notch, Percent, Spots, FrameMs)
+  | roll(Spot, Percent, Spots, FrameMs)
+  | ring_on(Spots, FrameMs)
+  | strike(Spot)
+
 type Moves = List<Move> where it.size <= 12
 
 fn place_of(spot: Spot) -> Point {
@@ -200,6 +206,13 @@ test "whatever is played, only the bow and the mallet add sound, and no finger e
       :rub(notch, percent, fingers, ms) => {
         pressure = F64(percent) / 100.0
         gong.ring(F64(ms) / 1000.0, Drive.rub(notch, pressure), fingers.map(place_of))
+        for pattern in Pattern.all {
+          expect gong.level(pattern) <= max(before.level(pattern), pressure) + 1e-12
+        }
+      }
+      :roll(spot, percent, fingers, ms) => {
+        pressure = F64(percent) / 100.0
+        gong.ring(F64(ms) / 1000.0, Drive.roll(place_of(spot), pressure), fingers.map(place_of))
         for pattern in Pattern.all {
           expect gong.level(pattern) <= max(before.level(pattern), pressure) + 1e-12
         }
@@ -247,4 +260,38 @@ test "a finger on any of a pattern's still lines never kills it, wherever the bo
       }
     }
   }
+}
+
+test "a steady roll holds each spared pattern at its part of the favor, and silences the rest" (
+  spot: Spot,
+  percent: Percent,
+  fingers: Spots,
+) {
+  atlas = Atlas()
+  (mallet, pressure, places) = (place_of(spot), F64(percent) / 100.0, fingers.map(place_of))
+  favors = Pattern.all.map(pattern => {
+    shape = atlas.shape(pattern)
+    max(shape.rise_at(mallet).abs() - 2.0 * places.sum(place => shape.rise_at(place).abs()), 0.0)
+  })
+
+  var gong = Gong(atlas)
+  gong.strike(Point { x: 0.3, y: 0.6 })
+  ring_for(edit gong, 2, Drive.roll(mallet, pressure), places)
+  for i, level in levels_of(gong) {
+    expect level.is_near(pressure * favors[i] / max(favors.sum(), 0.2), 1e-4)
+  }
+}
+
+test "two fingers leave the starfish and the cake to share a roll" {
+  var gong = Gong(Atlas())
+  spot = Point { x: 0.38, y: 0.54 }
+  fingers = [Point { x: -0.31, y: 0.09 }, Point { x: 0.27, y: -0.17 }]
+  met = contacts(gong.atlas, spot, fingers)
+  ring_for(edit gong, 2, Drive.roll(spot, 0.8), fingers)
+  for (pattern, favor, level) in [(Pattern.starfish, 0.93, 0.52), (Pattern.cake, 0.49, 0.28)] {
+    expect (F64(met[Int(pattern)].favor()) / 1e6).is_near(favor, 0.01)
+    expect gong.level(pattern).is_near(level, 0.01)
+  }
+
+  expect gong.shaking().voices.size == 2
 }
