@@ -74,7 +74,7 @@ button:hover:enabled { border-color: var(--brass) }
 button[aria-pressed="true"] { border-color: var(--brass); background: rgb(233 194 115 / 0.18) }
 
 .tools [role="group"] { display: grid; grid-template-columns: repeat(5, minmax(0, 1fr)); gap: 0.3rem }
-.tools button { flex-direction: column; gap: 0.3rem; height: auto; padding: 0.55rem 0 0.4rem; font-size: 0.75rem }
+.tools [role="group"] button { flex-direction: column; gap: 0.3rem; height: auto; padding: 0.55rem 0 0.4rem; font-size: 0.75rem }
 .tools svg, .heap { width: 1.5rem; height: 1.5rem }
 .tools .advice { min-height: 2lh }
 
@@ -121,6 +121,9 @@ button.entry { position: relative; display: grid; gap: 0.3rem; width: 100%; padd
 
 .bar { width: 80%; height: 3px; margin: 0 auto; border-radius: 2px; background: rgb(0 0 0 / 0.35) }
 .bar span { display: block; height: 100%; border-radius: inherit; background: var(--brass); transition: width 0.15s }
+
+/* The faintest pattern still spoils a roll's solo, so its bar has to show. */
+.entry.driven .bar span { min-width: 3px }
 
 .entry[aria-pressed="true"] svg { outline: 2px solid var(--chalk); outline-offset: 1px; opacity: 1 }
 .advice strong { color: var(--cream); font-weight: inherit }

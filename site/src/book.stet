@@ -1,4 +1,4 @@
-// The book of figures, which also shows how each pattern is faring under the bow and the fingers.
+// The book of figures, which also shows how each pattern is faring as the gong is played.
 import ./collection
 import ./dinner
 import ./hint
@@ -23,7 +23,11 @@ pub view Book() {
         <Hint pattern={pattern}/>
       } else {
         <p class="advice">
-          "A bar shows how much your rub favors that pattern, and the longest wins. "
+          if dinner.is_rolling {
+            "A bar shows how much your roll favors that pattern, and all that have one sound. "
+          } else {
+            "A bar shows how much your rub favors that pattern, and the longest wins. "
+          }
           "A cross means that a finger has killed it. "
           <strong>"Choose a figure for a hint."</strong>
         </p>
@@ -64,6 +68,7 @@ view Entry(pattern: Pattern) {
     class="plain entry"
     class.drawn={@is_drawn}
     class.killed={@contact.is_killed()}
+    class.driven={dinner.chord.has(pattern)}
     aria-label={if @is_drawn { "{pattern.title}, drawn" } else { "{pattern.title}" }}
     aria-pressed={hint.wanted == pattern}
     on.click={hint.toggle(pattern)}

@@ -27,6 +27,9 @@ view Tools() {
       }
     </div>
     <p class="advice">{dinner.tool.advice}</p>
+    <button on.click={dinner.toggle_roll(dinner.roll_spot)}>
+      if dinner.is_rolling { "Stop the roll" } else { "Roll the mallet" }
+    </button>
   </section>
 }
 

@@ -7,12 +7,17 @@ import ./hands { Hand, Notch }
 import ./herd { Herd }
 import ./paint/ripples { Ripple }
 import ./point { Point }
+import ./rolling
 import ./rubbing
 import ./shape { Atlas }
 import ./tools { Tool }
 
 // The bow starts where it draws one of the prettiest figures.
 const first_notch = 5
+
+// Every pattern moves here, so the first roll sounds them all.
+const first_roll = Point { x: 0.38, y: 0.54 }
+const rolling_reach = 0.9
 
 const pouring_spread = 0.06
 
@@ -23,6 +28,9 @@ const fewest_grains = 2000
 // This is enough even for salt alone.
 const firm_pressure = 80
 
+// The hand that swings the mallet can't hold the bow as well.
+type Playing = nothing | rub | roll
+
 pub live atlas = Atlas()
 
 pub var plate = Gong(@atlas)
@@ -30,10 +38,11 @@ pub var grains = Herd()
 pub var hand = Hand()
 pub var tool = Tool.finger
 pub var notch: Notch = first_notch
-pub var is_rubbing = false
+pub var roll_spot = first_roll
+var playing = Playing.nothing
 pub var blows: List<Ripple> = []
 
-// The bow's pressure, in percent.
+// The pressure of a rub or a roll, in percent.
 pub var pressure = firm_pressure
 
 // Whether a jar has poured since the last scattering.
@@ -41,8 +50,21 @@ var has_heap = false
 
 var rolls = Dice(u32(Random.below(1_000_000_000)))
 
+pub live is_rubbing = @playing == :rub
+pub live is_rolling = @playing == :roll
+
+live drive: Drive? = match @playing {
+  :nothing => none
+  :rub => Drive.rub(@notch, F64(@pressure) / 100.0)
+  :roll => Drive.roll(@roll_spot, F64(@pressure) / 100.0)
+}
+
+// The patterns are measured at the mallet during a roll, and otherwise at the bow, even if it's lifted.
+live spot = if @is_rolling { @roll_spot } else { hands.spot_of(@notch) }
+
 pub live tally = @grains.tally()
-pub live contacts = gong.contacts(@atlas, hands.spot_of(@notch), @hand.places())
+pub live contacts = gong.contacts(@atlas, @spot, @hand.places())
+pub live chord = if @is_rolling { rolling.chord(@contacts) } else { [] }
 pub live favorite = gong.favorite(@atlas, @notch, @hand.places())
 pub live is_muffled = rubbing.shares(@contacts).all(share => share < rubbing.full / 2)
 pub live is_ringing = @plate.loudest() is not none
@@ -50,23 +72,28 @@ pub live needs_pressure = @pressure < least_pressure
 pub live needs_grains = @tally.on_gong < fewest_grains
 
 // This stays the same for as long as the gong is left alone.
-pub live setting = (@is_rubbing, @notch, @pressure, @hand.places(), @tally.poured)
+pub live setting = (@drive, @hand.places(), @tally.poured)
 
 task lay_the_table {
   scatter_afresh()
 
   // The page opens with a stampede, unless the guest has asked for less motion.
-  @is_rubbing = not Window.matches_media("(prefers-reduced-motion: reduce)")
+  if not Window.matches_media("(prefers-reduced-motion: reduce)") { rub_at(@notch) }
 }
 
 pub fn advance(seconds: F64) {
-  // In every frame, the gong is given every finger, and the bow exactly while it's rubbing.
+  // In every frame, the gong is given every finger, the bow exactly while it's rubbing, and the
+  // roll exactly while the mallet is rolling.
   claim Gong.ring.calls.size == 1
-  claim before Gong.ring(_, elapsed, bow, fingers) {
-    held = Drive.rub(old @notch, F64(old @pressure) / 100.0)
+  claim before Gong.ring(_, elapsed, given, fingers) {
+    force = F64(old @pressure) / 100.0
     identical(elapsed, seconds)
       and identical(fingers, (old @hand).places())
-      and identical(bow, if old @is_rubbing { some(held) } else { none })
+      and match given {
+        none => not old @is_rubbing and not old @is_rolling
+        some(:rub(at, hard)) => old @is_rubbing and at == old @notch and identical(hard, force)
+        some(:roll(at, hard)) => old @is_rolling and not old @is_rubbing and identical(at, old @roll_spot) and identical(hard, force)
+      }
   }
 
   // The grains then feel the gong's own shaking, for the same time.
@@ -77,8 +104,7 @@ pub fn advance(seconds: F64) {
 
   claim before Gong.shaking(_) { Gong.ring returned _ }
 
-  rub = Drive.rub(@notch, F64(@pressure) / 100.0)
-  @plate.ring(seconds, if @is_rubbing { some(rub) } else { none }, @hand.places())
+  @plate.ring(seconds, @drive, @hand.places())
   @grains.advance(seconds, @plate.shaking(), edit @rolls)
   for edit blow in @blows { blow.age += seconds }
   @blows.retain(blow => blow.age < ripples.lifetime)
@@ -94,14 +120,32 @@ pub fn press_firmly() {
   @pressure = max(@pressure, firm_pressure)
 }
 
-pub fn rub_at(spot: Notch) {
-  @notch = spot
-  @is_rubbing = true
+pub fn rub_at(chosen: Notch) {
+  claim @is_rubbing and not @is_rolling and @notch == chosen
+
+  @notch = chosen
+  @playing = :rub
 }
 
-pub fn lift_bow() { @is_rubbing = false }
+pub fn lift_bow() {
+  if @is_rubbing { @playing = :nothing }
+}
 
-pub fn toggle_bow() { @is_rubbing = not @is_rubbing }
+pub fn toggle_bow() {
+  if @is_rubbing { lift_bow() } else { rub_at(@notch) }
+}
+
+pub fn roll_at(place: Point) {
+  claim @is_rolling and not @is_rubbing
+
+  @roll_spot = place.kept_within(rolling_reach)
+  @playing = :roll
+}
+
+// `place` is where it starts, if there's no roll to stop.
+pub fn toggle_roll(place: Point) {
+  if @is_rolling { @playing = :nothing } else { roll_at(place) }
+}
 
 // Returns the finger's id, if there was one to spare.
 pub fn rest_finger(place: Point) -> Int? {
@@ -118,17 +162,16 @@ pub fn lift_finger(id: Int) { @hand.lift(id) }
 
 pub fn lift_all_fingers() { @hand.lift_all() }
 
-// The hand that swings the mallet can't hold the bow as well.
 pub fn strike(place: Point) {
   claim before Gong.strike(_, landing) { identical(landing, place) }
   claim Gong.strike.calls.size == 1
-  claim not @is_rubbing
+  claim not @is_rubbing and not @is_rolling
 
-  lift_bow()
+  @playing = :nothing
   knock(place)
 }
 
-// A blow that leaves the bow at work.
+// A blow that leaves the bow or the roll at work.
 pub fn knock(place: Point) {
   @plate.strike(place)
   @blows.push(Ripple { middle: place })
@@ -181,9 +224,10 @@ pub fn prepare_grains() {
 }
 
 pub fn clear_away() {
-  // The grains all go, and the bow and the fingers stay as they are.
+  // The grains all go, and the bow, the roll and the fingers stay as they are.
   claim @grains.poured == 0
-  claim identical(@hand, old @hand) and @notch == old @notch and @is_rubbing == old @is_rubbing
+  claim identical(@hand, old @hand) and @notch == old @notch and @playing == old @playing
+  claim identical(@roll_spot, old @roll_spot)
 
   @grains = Herd()
 }

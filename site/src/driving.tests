@@ -57,3 +57,10 @@ pub fn status(tab: BrowserTab) -> Text { tab.texts(css(".caption")).join("") }
 pub fn tally(tab: BrowserTab) -> List<Int> {
   tab.texts(css(".tally dd")).filter_map(figure => figure.replace(",", "").to_int())
 }
+
+// Under a roll at its first place, these leave the starfish alone.
+pub const three_fingers = [(-0.31, 0.09), (0.27, -0.17), (-0.23, -0.69)]
+
+pub fn rest_three_fingers(tab: BrowserTab) {
+  for (x, y) in three_fingers { tap(tab, x, y) }
+}

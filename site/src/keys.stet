@@ -15,6 +15,7 @@ const metal_reach = 0.999
 pub type Action =
   | turn_bow(steps: Int)
   | toggle_bow
+  | toggle_roll
   | pick_up(Tool)
   | lift_fingers
   | scatter
@@ -26,6 +27,7 @@ pub const anywhere: List<Command<Action>> = [
   Command { id: :turn_bow(1), label: "Move the bow clockwise", keys: "]" },
   Command { id: :turn_bow(-1), label: "Move the bow back", keys: "[" },
   Command { id: :toggle_bow, label: "Lift the bow, or rub", keys: "b" },
+  Command { id: :toggle_roll, label: "Roll at your aim, or stop", keys: "r" },
   Command { id: :lift_fingers, label: "Lift the fingers", keys: "l" },
   Command { id: :scatter, label: "Scatter afresh", keys: "s" },
   Command { id: :toggle_sound, label: "Sound on or off", keys: "m" },
@@ -83,6 +85,7 @@ fn perform(chosen: Action) {
   match chosen {
     :turn_bow(steps) => dinner.rub_at(hands.notch_at(dinner.notch + steps))
     :toggle_bow => dinner.toggle_bow()
+    :toggle_roll => dinner.toggle_roll(@cursor)
     :pick_up(tool) => dinner.pick_up(tool)
     :lift_fingers => dinner.lift_all_fingers()
     :scatter => dinner.scatter_afresh()

@@ -43,6 +43,12 @@ pub view Stage() {
             dinner.needs_pressure,
           )
         }
+      } else if dinner.is_rolling {
+        {
+          words.rolling(
+            dinner.hand.fingers.size, dinner.chord, dinner.is_muffled, dinner.needs_pressure,
+          )
+        }
       } else {
         {words.lifted(dinner.is_ringing)}
       }

@@ -13,11 +13,30 @@ pub fn rubbing(
 ) -> Text {
   place = hands.clock_time(notch)
   pattern = favorite else return "The fingers choke every pattern at {place}. Move one, or lift it."
-  fingers = finger_count.with_noun("finger", "fingers")
-  how = if finger_count == 0 { "" } else { " with {fingers} down" }
+  how = with_fingers(finger_count)
+  "Rubbing at {place}{how}: {pattern.title}, {note(pattern, is_muffled, needs_pressure)}"
+}
+
+// `chord` has the patterns that the roll drives, most favored first.
+pub fn rolling(finger_count: Int, chord: [Pattern], is_muffled: Bool, needs_pressure: Bool) -> Text {
+  sounding = match chord {
+    [] => return "The fingers choke every pattern under the mallet. Move one, or lift it."
+    [only] => "{only.title} alone, {note(only, is_muffled, needs_pressure)}"
+    [first, second] => "{first.title} and {second.title}"
+    [first, ..] => "{first.title} and {chord.size - 1} others"
+  }
+
+  "Rolling{with_fingers(finger_count)}: {sounding}"
+}
+
+fn with_fingers(count: Int) -> Text {
+  fingers = count.with_noun("finger", "fingers")
+  if count == 0 { "" } else { " with {fingers} down" }
+}
+
+fn note(pattern: Pattern, is_muffled: Bool, needs_pressure: Bool) -> Text {
   advice = if needs_pressure { ". Press harder for sharper lines." } else { "" }
-  note = if is_muffled { "nearly choked" } else { "{pattern.pitch().to_fixed(0)} Hz{advice}" }
-  "Rubbing at {place}{how}: {pattern.title}, {note}"
+  if is_muffled { "nearly choked" } else { "{pattern.pitch().to_fixed(0)} Hz{advice}" }
 }
 
 pub table lifted(is_ringing: Bool) -> Str {

@@ -1,0 +1,116 @@
+// What the page says and shows while the mallet rolls.
+import test_tabs { BrowserTab, css, wait }
+import ./driving {
+  open_bare_gong, open_gong, rest_three_fingers, status, tally, tap, three_fingers,
+}
+import ./patterns { Pattern }
+
+with test_tabs
+
+fn having(tab: BrowserTab, selector: Str) -> List<Pattern> {
+  Pattern.all.filter(pattern => tab.count(css("[data-tip='{pattern.title}']{selector}")) == 1)
+}
+
+// In percent.
+fn bar(tab: BrowserTab, pattern: Pattern) -> Int {
+  style = tab.attribute(css("[data-tip='{pattern.title}'] .bar span"), "style") else ""
+  style.replace("width: ", "").replace("%;", "").to_int() else panic("an entry has a bar")
+}
+
+fn with_bars(tab: BrowserTab) -> List<Pattern> {
+  Pattern.all.filter(pattern => bar(tab, pattern) > 0)
+}
+
+test "the button lifts the bow and rolls a whole chord, and then stops it" {
+  tab = open_gong()
+  tab.click("Roll the mallet")
+  expect status(tab) == "Rolling: Tomato and 19 others" and tab.is_visible("Rub the rim")
+  expect with_bars(tab).size == 20 and Pattern.all.max_by(pattern => bar(tab, pattern)) == :tomato
+  wait(500ms)
+  tab.click("Stop the roll")
+  expect status(tab) == "The gong rings on by itself, and its high notes fade first."
+  expect tab.is_visible("Roll the mallet") and tab.is_visible("Rub the rim")
+}
+
+test "the fingers thin a roll's chord, in the caption and in the book" {
+  set_time_limit(2m)
+  tab = open_bare_gong()
+  tab.click("Roll the mallet")
+  tap(tab, three_fingers[0].0, three_fingers[0].1)
+  expect status(tab) == "Rolling with 1 finger down: Starfish and 4 others"
+  spared = [Pattern.starfish, :knot, :lemon, :lotus, :cake]
+  expect with_bars(tab) == spared and having(tab, ".driven") == spared
+  expect having(tab, ".killed") == Pattern.all.filter(pattern => not spared.has(pattern))
+
+  tap(tab, three_fingers[1].0, three_fingers[1].1)
+  expect status(tab) == "Rolling with 2 fingers down: Starfish and Wedding cake"
+  wait(1s)
+  expect having(tab, "[style='--glow: 0.5;']") == [:starfish]
+  expect having(tab, "[style='--glow: 0.3;']") == [:cake]
+
+  tap(tab, three_fingers[2].0, three_fingers[2].1)
+  alone = "Rolling with 3 fingers down: Starfish alone, 298 Hz"
+  expect status(tab) == alone
+  tab.type("Pressure", "30")
+  expect status(tab) == "{alone}. Press harder for sharper lines."
+}
+
+test "a fourth finger chokes the roll, and the grains come to rest" {
+  set_time_limit(2m)
+  tab = open_gong()
+  tab.click("Roll the mallet")
+  rest_three_fingers(tab)
+  wait(1s)
+  tap(tab, 0.5, 0.0)
+  expect status(tab) == "The fingers choke every pattern under the mallet. Move one, or lift it."
+  wait(2s)
+  tab.click("Scatter afresh")
+  wait(2s)
+  expect having(tab, "[style='--glow: 0;']").size == 20 and tally(tab) == [10_024, 0, 10_024]
+}
+
+test "the caption says when a roll's one pattern is nearly choked" {
+  tab = open_bare_gong()
+  tab.type("Pressure", each("80", "30"))
+  tab.click("Roll the mallet")
+  rest_three_fingers(tab)
+  tap(tab, 0.5, -0.388)
+  expect status(tab) == "Rolling with 4 fingers down: Starfish alone, nearly choked"
+}
+
+test "every way of rubbing ends a roll, and the book shows the bow again" {
+  set_time_limit(2m)
+  tab = open_bare_gong()
+  tab.click("Roll the mallet")
+  match each("rim", "button", "key", "turn", "hint") {
+    "rim" => tap(tab, 1.0, 0.0)
+    "button" => tab.click("Rub the rim")
+    "key" => tab.press("b")
+    "turn" => tab.press("]")
+    else => {
+      for label in ["Stop the roll", "Onion", "Roll the mallet", "Set it up for me"] {
+        tab.click(label)
+      }
+    }
+  }
+
+  expect status(tab).starts_with("Rubbing at") and tab.is_visible("Roll the mallet")
+  longest = Pattern.all.max_by(pattern => bar(tab, pattern)) else panic("there are patterns")
+  expect status(tab).contains(longest.title) and having(tab, ".driven").is_empty()
+  tab.click("Lift the bow")
+  expect tab.is_visible("Roll the mallet")
+}
+
+test "R rolls at the keyboard's aim or stops, and the button starts it where it last rolled" {
+  set_time_limit(2m)
+  tab = open_bare_gong()
+  tab.press("r")
+
+  // Several patterns tie in the very middle, and the startled guest is the earliest of them.
+  middle = "Rolling: Startled guest and 9 others"
+  expect status(tab) == middle
+  tab.press("r")
+  expect tab.is_visible("Roll the mallet")
+  tab.click("Roll the mallet")
+  expect status(tab) == middle
+}
