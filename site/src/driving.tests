@@ -64,3 +64,10 @@ pub const three_fingers = [(-0.31, 0.09), (0.27, -0.17), (-0.23, -0.69)]
 pub fn rest_three_fingers(tab: BrowserTab) {
   for (x, y) in three_fingers { tap(tab, x, y) }
 }
+
+// Nothing else is as red as the mallet's head. This waits for it to be painted.
+pub fn shows_mallet(tab: BrowserTab, x: F64, y: F64) -> Bool {
+  wait(100ms)
+  pixel = color(tab, x, y)
+  pixel.r > 120 and pixel.r > 2 * pixel.g and pixel.a == 255
+}

@@ -25,7 +25,10 @@ const hub_radius = 0.25
 pub const pouring_reach = 1.15
 const time_between_pinches = 50ms
 
-type Held = bow | finger(id: Int) | jar(kind: Kind, place: Point)
+const time_to_roll = 500ms
+
+// A mallet that's still held after its blow becomes a roll.
+type Held = bow | finger(id: Int) | jar(kind: Kind, place: Point) | mallet(place: Point) | roll
 
 // A tap lifts the bow or a finger, but not if that same press has just put it down.
 data Hold {
@@ -33,18 +36,44 @@ data Hold {
   start: Point,
   lifts_on_release: Bool,
   had_pressure: Bool = false,
+  // A mouse has the same id at every press, so the presses are counted too.
+  serial: Int = 0,
   // The rings that have drawn its finger in, latest first. They go on doing so after their hints.
   rings: List<Point> = [],
 }
 
 var holds = Map<Int, Hold>()
+var presses = 0
 
 fn place_of(event: PointerEvent) -> Point { framing.place_at(event.x, event.y, event.width) }
 
 pub fn press(event: PointerEvent) {
   if event.button != 0 { return }
   hold = take_hold(place_of(event)) else return
-  @holds[event.id] = Hold { ..hold, had_pressure: event.pressure > 0.0 }
+  @presses += 1
+  @holds[event.id] = Hold { ..hold, had_pressure: event.pressure > 0.0, serial: @presses }
+  if hold.held is :mallet(_) { roll_if_held(event.id, @presses) }
+}
+
+action roll_if_held(id: Int, serial: Int) {
+  overlap if running
+
+  await sleep(time_to_roll)
+  hold = copy @holds.get(id) else return
+  if hold.serial == serial and hold.held is :mallet(place) {
+    let_go_of_the_roll()
+    @holds[id].held = :roll
+    dinner.roll_at(place)
+  }
+}
+
+fn let_go_of_the_roll() { @holds.retain((_, hold) => hold.held != :roll) }
+
+// A pointer that's still down mustn't bring back a roll that has ended, or steer the next one.
+task forget_an_ended_roll {
+  run while not dinner.is_rolling
+
+  let_go_of_the_roll()
 }
 
 // A press and a release in one, for the keyboard.
@@ -85,7 +114,7 @@ fn use_tool(place: Point) -> Held? {
   }
 
   dinner.strike(place)
-  none
+  Held.mallet(place)
 }
 
 task keep_pouring {
@@ -132,6 +161,8 @@ pub fn drag(event: PointerEvent) {
     :bow => if has_left(dinner.notch, place) { dinner.rub_at(hands.nearest_notch(place)) }
     :finger(id) => dinner.slide_finger(id, recipes.snapped(place, hint.rings + hold.rings))
     :jar(kind, _) => @holds[event.id].held = :jar(kind, place.kept_within(pouring_reach))
+    :mallet(_) => @holds[event.id].held = :mallet(place)
+    :roll => dinner.roll_at(place)
   }
 }
 
@@ -151,7 +182,7 @@ pub fn release(event: PointerEvent) {
   match hold.held {
     :bow => dinner.lift_bow()
     :finger(id) => dinner.lift_finger(id)
-    :jar(..) => {}
+    :jar(..) | :mallet(_) | :roll => {}
   }
 }
 

@@ -1,5 +1,7 @@
 import test_tabs { becomes_true, css, wait }
-import ./driving { canvas, color, open_bare_gong, open_gong, pixel_at, point, status, tally, tap }
+import ./driving {
+  canvas, color, open_bare_gong, open_gong, pixel_at, point, shows_mallet, status, tally, tap,
+}
 
 with test_tabs
 
@@ -237,4 +239,110 @@ test "however a ring drew a finger in, and however its hint goes, it holds for j
   tab.pointer_down()
   point(tab, -0.657, -0.094)
   expect status(tab).contains("1 finger down: Sunflower")
+}
+
+test "a tap of the mallet is one blow, and a longer press is a roll that goes on once it's let go" {
+  set_time_limit(2m)
+  tab = open_gong()
+  tab.click("Mallet")
+  tap(tab, 0.38, 0.54)
+  wait(1s)
+  rings_on = "The gong rings on by itself, and its high notes fade first."
+  expect status(tab) == rings_on and not shows_mallet(tab, 0.38, 0.54)
+  tab.pointer_down()
+  wait(490ms)
+  expect status(tab) == rings_on
+  wait(20ms)
+  expect status(tab) == "Rolling: Tomato and 19 others"
+  wait(490ms)
+  tab.pointer_up()
+  tab.click("Salt")
+  point(tab, -0.5, 0.0)
+  wait(5s)
+  expect status(tab) == "Rolling: Tomato and 19 others" and shows_mallet(tab, 0.38, 0.54)
+  expect tab.is_visible("Rub the rim") and tab.is_visible("Stop the roll")
+}
+
+test "a roll follows the pointer as far as 0.9 radii, and a tap of the mallet ends it" {
+  set_time_limit(2m)
+  tab = open_bare_gong()
+  tab.click("Mallet")
+  point(tab, 0.2, 0.5)
+  tab.pointer_down()
+  point(tab, -0.4, -0.6)
+  wait(600ms)
+  expect shows_mallet(tab, -0.4, -0.6) and not shows_mallet(tab, 0.2, 0.5)
+  point(tab, 1.1, 0.0)
+  tab.pointer_up()
+  expect shows_mallet(tab, 0.865, -0.02) and shows_mallet(tab, 0.935, -0.02)
+  expect not shows_mallet(tab, 0.97, -0.02) and tab.is_visible("Rub the rim")
+  tap(tab, -0.3, 0.3)
+  expect tab.is_visible("Roll the mallet") and not shows_mallet(tab, 0.9, 0.0)
+  tab.click("Roll the mallet")
+  expect shows_mallet(tab, 0.9, 0.0)
+}
+
+test "a tap of the mallet doesn't count toward the next press's half second" {
+  tab = open_bare_gong()
+  tab.click("Mallet")
+  tap(tab, 0.3, 0.3)
+  wait(300ms)
+  tab.pointer_down()
+  wait(400ms)
+  expect tab.is_visible("Roll the mallet")
+  wait(110ms)
+  expect tab.is_visible("Stop the roll")
+}
+
+test "a press of the mallet that's cut short starts no roll" {
+  set_time_limit(2m)
+  tab = open_bare_gong()
+  tab.click("Mallet")
+  point(tab, 0.3, 0.3)
+  tab.pointer_down()
+  tab.fire_event(css(canvas), each("lostpointercapture", "pointercancel", "pointermove"))
+  wait(1s)
+  expect tab.is_visible("Roll the mallet")
+}
+
+test "a pointer that's still down neither brings back a roll that has ended, nor steers the next" {
+  set_time_limit(2m)
+  tab = open_bare_gong()
+  tab.click("Mallet")
+  point(tab, 0.3, 0.3)
+  tab.pointer_down()
+  wait(600ms)
+  tab.press(each("b", "r"))
+  point(tab, -0.5, 0.3)
+  expect tab.is_visible("Roll the mallet")
+  tab.press("r")
+  point(tab, -0.5, -0.5)
+  expect shows_mallet(tab, 0.0, 0.0) and not shows_mallet(tab, -0.5, -0.5)
+}
+
+test "of two touches that hold the mallet at once, the later one has the roll" {
+  tab = open_bare_gong()
+  tab.click("Mallet")
+  for (finger, x) in [(1, -0.5), (2, 0.5)] {
+    (left, top) = pixel_at(tab, x, 0.0)
+    tab.finger_down(css(canvas), left, top, finger: finger)
+    wait(200ms)
+  }
+
+  wait(400ms)
+  for (finger, x, y) in [(2, 0.5, -0.4), (1, -0.5, 0.4)] {
+    (left, top) = pixel_at(tab, x, y)
+    tab.finger_move(css(canvas), left, top, finger: finger)
+  }
+
+  expect shows_mallet(tab, 0.5, -0.4) and not shows_mallet(tab, -0.5, 0.4)
+}
+
+test "a tap that would have lifted the bow leaves alone a roll that has started meanwhile" {
+  tab = open_bare_gong()
+  tap(tab, 1.0, 0.0)
+  tab.pointer_down()
+  tab.press("r")
+  tab.pointer_up()
+  expect tab.is_visible("Stop the roll")
 }

@@ -9,6 +9,7 @@ import ./keys
 import ./paint/bow
 import ./paint/fingers
 import ./paint/glow
+import ./paint/mallet
 import ./paint/marks
 import ./paint/ripples
 import ./paint/seeds
@@ -21,7 +22,7 @@ pub var shows_shaking = false
 pub fn toggle_shaking() { @shows_shaking = not @shows_shaking }
 
 // What the painter keeps from one frame to the next.
-pub data Easel { backdrop: OffscreenCanvas, glow_sheet: OffscreenCanvas, pose: bow.Pose }
+pub data Easel { backdrop: OffscreenCanvas, glow_sheet: OffscreenCanvas, pose: bow.Pose, seconds: F64 = 0.0 }
 
 pub fn paint(pen: CanvasRenderingContext2D, easel: Easel) {
   side = easel.backdrop.width
@@ -34,6 +35,7 @@ pub fn paint(pen: CanvasRenderingContext2D, easel: Easel) {
   if @shows_shaking { glow.paint(pen, easel.glow_sheet, dinner.plate.shaking()) }
   ripples.paint(pen, dinner.blows)
   seeds.paint(pen, dinner.grains.grains)
+  if dinner.is_rolling { mallet.paint(pen, dinner.roll_spot, easel.seconds) }
   if not hint.is_met and hint.wanted is some(pattern) and hint.recipe is some(recipe) {
     marks.paint_hint(pen, collection.outlines[Int(pattern)], recipe)
   }

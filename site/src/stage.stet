@@ -71,6 +71,7 @@ fn animate(canvas: HTMLCanvasElement) {
     last_frame = now
     dinner.advance(seconds)
     easel.pose.follow(hands.bearing_of(dinner.notch), dinner.is_rubbing, seconds)
+    easel.seconds += seconds
     fit(canvas, edit easel)
     picture.paint(pen, easel)
   }

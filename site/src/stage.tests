@@ -1,7 +1,8 @@
 // What the page says and shows while the mallet rolls.
 import test_tabs { BrowserTab, css, wait }
 import ./driving {
-  open_bare_gong, open_gong, rest_three_fingers, status, tally, tap, three_fingers,
+  canvas, open_bare_gong, open_gong, rest_three_fingers, shows_mallet, status, tally, tap,
+  three_fingers,
 }
 import ./patterns { Pattern }
 
@@ -113,4 +114,29 @@ test "R rolls at the keyboard's aim or stops, and the button starts it where it 
   expect tab.is_visible("Roll the mallet")
   tab.click("Roll the mallet")
   expect status(tab) == middle
+}
+
+test "R rolls where the arrow keys have aimed, but no further out than a pointer could" {
+  set_time_limit(2m)
+  tab = open_bare_gong()
+  tab.focus(css(canvas))
+  for _ in 0..10 { tab.press("right") }
+  for _ in 0..13 { tab.press("down") }
+  tab.press("r")
+  expect shows_mallet(tab, 0.4, 0.52) and status(tab).starts_with("Rolling: ")
+  tab.press("r")
+  expect not shows_mallet(tab, 0.4, 0.52) and tab.is_visible("Roll the mallet")
+  for _ in 0..13 { tab.press("up") }
+  for _ in 0..20 { tab.press("right") }
+  tab.press("r")
+  expect shows_mallet(tab, 0.865, -0.02) and not shows_mallet(tab, 0.99, -0.02)
+}
+
+test "the mallet is seen to drum" {
+  tab = open_bare_gong()
+  tab.click("Roll the mallet")
+
+  // The head reaches this high only at the top of a bounce.
+  seen = List.filled_by(10, _ => shows_mallet(tab, 0.38, 0.46))
+  expect seen.has(true) and seen.has(false)
 }

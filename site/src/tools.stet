@@ -3,7 +3,7 @@ import ./grain { Kind }
 
 pub table Tool | title: Str | pours: Kind? | advice: Str {
   finger       | "Finger"   | none         | "Tap the gong to rest a finger. Drag it about, or tap it to lift it."
-  mallet       | "Mallet"   | none         | "Tap the gong to lift the bow and strike. Many patterns ring at once."
+  mallet       | "Mallet"   | none         | "Tap the gong to strike it, and many patterns ring at once. Hold to roll."
   poppy        | "Poppy"    | :poppy       | "Hold to pour poppy seeds. They stir at a whisper, and draw fine lines."
   salt         | "Salt"     | :salt        | "Hold to pour salt. It takes more shaking, and edges the lines in white."
   pepper       | "Pepper"   | :pepper      | "Hold to pour peppercorns. They’re slow to start, and then they bound."
