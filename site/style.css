@@ -103,7 +103,7 @@ button[aria-pressed="true"] { border-color: var(--brass); background: rgb(233 19
 .book li { margin: 0 }
 
 button.entry { position: relative; display: grid; gap: 0.3rem; width: 100%; padding: 0; border: 0; background: none }
-.entry svg {
+.entry > svg {
   width: 100%;
   height: auto;
   border-radius: 50%;
@@ -114,10 +114,14 @@ button.entry { position: relative; display: grid; gap: 0.3rem; width: 100%; padd
   stroke-linecap: round;
   transition: box-shadow 0.15s, opacity 0.2s;
 }
-.entry.drawn svg { background: radial-gradient(at 35% 30%, #ebc574, #b07c34); stroke: #1c1a24; stroke-width: 0.05 }
-.entry:hover svg { outline: 1px solid var(--brass) }
-.entry.killed svg { opacity: 0.4 }
+.entry.drawn > svg { background: radial-gradient(at 35% 30%, #ebc574, #b07c34); stroke: #1c1a24; stroke-width: 0.05 }
+.entry:hover > svg { outline: 1px solid var(--brass) }
+.entry.killed > svg { opacity: 0.4 }
 .entry.killed::after { position: absolute; inset: -0.35rem -0.2rem auto auto; color: #f09a80; font-size: 1.1rem; line-height: 1; content: "×" }
+
+/* A mark has the corner opposite a cross, and isn't dimmed along with a killed figure. */
+.mark { position: absolute; inset: -0.25rem auto auto -0.25rem; display: grid; padding: 0.2rem; border-radius: 50%; color: white; background: #b92a2c; box-shadow: 0 0 0 1px var(--cream) }
+.mark svg { width: 0.85rem; height: 0.85rem }
 
 .bar { width: 80%; height: 3px; margin: 0 auto; border-radius: 2px; background: rgb(0 0 0 / 0.35) }
 .bar span { display: block; height: 100%; border-radius: inherit; background: var(--brass); transition: width 0.15s }
@@ -125,7 +129,7 @@ button.entry { position: relative; display: grid; gap: 0.3rem; width: 100%; padd
 /* The faintest pattern still spoils a roll's solo, so its bar has to show. */
 .entry.driven .bar span { min-width: 3px }
 
-.entry[aria-pressed="true"] svg { outline: 2px solid var(--chalk); outline-offset: 1px; opacity: 1 }
+.entry[aria-pressed="true"] > svg { outline: 2px solid var(--chalk); outline-offset: 1px; opacity: 1 }
 .advice strong { color: var(--cream); font-weight: inherit }
 .hint { display: grid; gap: 0.4rem; padding: 0.7rem; border: 1px solid rgb(143 240 224 / 0.4); border-radius: var(--radius); background: #0e1f1b }
 .book > :has(.hint) { position: sticky; bottom: 0.5rem }

@@ -1,4 +1,5 @@
 // The book of figures, which also shows how each pattern is faring as the gong is played.
+import icons { Icon }
 import ./collection
 import ./dinner
 import ./hint
@@ -13,7 +14,10 @@ const greatest_favor = rubbing.full * 13 / 10
 pub view Book() {
   <section class="book">
     <h2 class="spread">
-      "Figures " <small>"{collection.drawn.size} of {Pattern.all.size} drawn"</small>
+      "Figures "
+      <small>
+        "{collection.drawn.size} of {Pattern.all.size} drawn, {collection.rolled.size} rolled"
+      </small>
     </h2>
     <ul>
       for pattern in Pattern.all { <li><Entry pattern={pattern}/></li> }
@@ -60,6 +64,7 @@ view Entry(pattern: Pattern) {
   live contact = dinner.contacts[Int(pattern)]
   live favor_percent = (100 * @contact.favor() / greatest_favor).clamp(0, 100)
   live is_drawn = collection.drawn.has(pattern)
+  live is_rolled = collection.rolled.has(pattern)
 
   // This is rounded, so that the entry isn't restyled in every frame.
   live glow = dinner.plate.level(pattern).round_to(1)
@@ -69,13 +74,14 @@ view Entry(pattern: Pattern) {
     class.drawn={@is_drawn}
     class.killed={@contact.is_killed()}
     class.driven={dinner.chord.has(pattern)}
-    aria-label={if @is_drawn { "{pattern.title}, drawn" } else { "{pattern.title}" }}
+    aria-label={words.entry(pattern, @is_drawn, @is_rolled)}
     aria-pressed={hint.wanted == pattern}
     on.click={hint.toggle(pattern)}
     data-tip={pattern.title}
     style.--glow={@glow}
   >
     <svg viewBox="-1 -1 2 2" aria-hidden="true"><path d={@path}/></svg>
+    if @is_rolled { <span class="mark"><Icon name={icons.gavel}/></span> }
     <span class="bar"><span style.width="{@favor_percent}%"></span></span>
   </button>
 }

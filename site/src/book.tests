@@ -1,10 +1,8 @@
 import test_tabs { BrowserTab, TabStorageArea, becomes_true, css, wait }
-import ./driving { open_bare_gong, open_gong, tap }
+import ./driving { open_bare_gong, open_gong, progress, tap }
 import ./point { Point }
 
 with test_tabs
-
-fn progress(tab: BrowserTab) -> Text { tab.texts(css(".book h2 small")).join("") }
 
 fn bar(tab: BrowserTab, title: Str) -> Text? {
   tab.attribute(css("[data-tip='{title}'] .bar span"), "style")
@@ -13,12 +11,12 @@ fn bar(tab: BrowserTab, title: Str) -> Text? {
 test "a figure goes in the book once the grains have drawn it, and stays there" {
   set_time_limit(2m)
   tab = open_gong()
-  expect progress(tab) == "0 of 20 drawn"
+  expect progress(tab) == "0 of 20 drawn, 0 rolled"
   expect becomes_true(4s, () => tab.is_visible("Star anise is in your book."))
-  expect progress(tab) == "1 of 20 drawn" and tab.count("Star anise, drawn") == 1
+  expect progress(tab) == "1 of 20 drawn, 0 rolled" and tab.count("Star anise, drawn") == 1
   tab.reload()
   wait(3s)
-  expect progress(tab) == "1 of 20 drawn"
+  expect progress(tab) == "1 of 20 drawn, 0 rolled"
   expect tab.stored(:unsent, "figures") == `{"drawn":["anise"]}`
 }
 
@@ -26,14 +24,14 @@ test "nothing is drawn without grains" {
   tab = open_gong()
   tab.click("Clear away")
   wait(4s)
-  expect progress(tab) == "0 of 20 drawn"
+  expect progress(tab) == "0 of 20 drawn, 0 rolled"
 }
 
 test "the last figure completes the book, and names from another version are ignored" {
   tab = open_gong()
   others = Pattern.all.filter(pattern => pattern != :anise).map(pattern => pattern.name)
   tab.store(:unsent, "figures", `{"drawn":["trifle","` + others.join(`","`) + `"]}`)
-  expect progress(tab) == "19 of 20 drawn"
+  expect progress(tab) == "19 of 20 drawn, 0 rolled"
   expect becomes_true(4s, () => tab.is_visible("Star anise completes your book. Dinner is served!"))
 }
 
@@ -61,7 +59,7 @@ test "a figure is announced just once, even if the book can't be saved" {
   tab.set_storage_full(true)
   wait(4s)
   expect tab.count(css(".toast"), showing: "Star anise is in your book.") == 1
-  expect progress(tab) == "1 of 20 drawn"
+  expect progress(tab) == "1 of 20 drawn, 0 rolled"
 }
 
 test "a lighter pressure sounds the pattern more softly" {
@@ -101,15 +99,15 @@ test "a book that can't be read starts empty, and is filled again" {
   set_time_limit(2m)
   tab = open_gong()
   tab.store(:unsent, "figures", `{"drawn":7`)
-  expect progress(tab) == "0 of 20 drawn"
-  expect becomes_true(4s, () => progress(tab) == "1 of 20 drawn")
+  expect progress(tab) == "0 of 20 drawn, 0 rolled"
+  expect becomes_true(4s, () => progress(tab) == "1 of 20 drawn, 0 rolled")
 }
 
 test "a new figure joins those that another tab has just saved" {
   set_time_limit(2m)
   tab = open_gong()
   tab.store(:unsent, "figures", `{"drawn":["onion"]}`, is_heard: false)
-  expect becomes_true(4s, () => progress(tab) == "2 of 20 drawn")
+  expect becomes_true(4s, () => progress(tab) == "2 of 20 drawn, 0 rolled")
   expect tab.stored(:unsent, "figures") == `{"drawn":["onion","anise"]}`
 }
 
@@ -119,18 +117,18 @@ test "a pattern that sounds too softly to gather the grains doesn't go in the bo
   tab.type("Pressure", "5")
   tab.click("Rub the rim")
   wait(2s)
-  expect progress(tab) == "0 of 20 drawn"
+  expect progress(tab) == "0 of 20 drawn, 0 rolled"
 }
 
 test "a figure that there was no room to save is saved once there is" {
   set_time_limit(2m)
   tab = open_gong()
   tab.set_storage_full(true)
-  expect becomes_true(4s, () => progress(tab) == "1 of 20 drawn")
+  expect becomes_true(4s, () => progress(tab) == "1 of 20 drawn, 0 rolled")
   tab.set_storage_full(false)
   wait(1s)
   tab.reload()
-  expect progress(tab) == "1 of 20 drawn"
+  expect progress(tab) == "1 of 20 drawn, 0 rolled"
 }
 
 type Mishap = crash | full_storage | stale_tab | damage
@@ -166,7 +164,11 @@ test "a figure that has gone in the book is there at the next visit, whatever be
   tab.reload()
   expect tab.count("Star anise, drawn") == 1
   expect progress(tab)
-    == if mishap is :stale_tab | :damage { "2 of 20 drawn" } else { "1 of 20 drawn" }
+    == if mishap is :stale_tab | :damage {
+      "2 of 20 drawn, 0 rolled"
+    } else {
+      "1 of 20 drawn, 0 rolled"
+    }
 }
 
 test "a book from an earlier version is kept, and new figures join it" {
@@ -174,10 +176,10 @@ test "a book from an earlier version is kept, and new figures join it" {
   tab = open_gong()
   tab.store(:local, "figures", `{"drawn":["onion","bun"]}`)
   tab.reload()
-  expect progress(tab) == "2 of 20 drawn"
-  expect becomes_true(4s, () => progress(tab) == "3 of 20 drawn")
+  expect progress(tab) == "2 of 20 drawn, 0 rolled"
+  expect becomes_true(4s, () => progress(tab) == "3 of 20 drawn, 0 rolled")
   tab.reload()
-  expect progress(tab) == "3 of 20 drawn"
+  expect progress(tab) == "3 of 20 drawn, 0 rolled"
   expect tab.stored(:local, "figures") == `{"drawn":["onion","bun"]}`
 }
 

@@ -44,6 +44,12 @@ pub table lifted(is_ringing: Bool) -> Str {
   false => "The bow is lifted. Press the rim to rub it."
 }
 
+// What a screen reader calls an entry in the book.
+pub fn entry(pattern: Pattern, is_drawn: Bool, is_rolled: Bool) -> Text {
+  if is_rolled { return "{pattern.title}, drawn and rolled" }
+  if is_drawn { "{pattern.title}, drawn" } else { "{pattern.title}" }
+}
+
 pub fn directions(recipe: Recipe, needs_pressure: Bool, needs_grains: Bool) -> Text {
   fingers = if recipe.fingers.is_empty() {
     "no fingers down"
