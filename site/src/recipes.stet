@@ -7,7 +7,7 @@ import ./point { Point }
 import ./shape { Atlas }
 
 // A recipe's finger stays clear of the rim, where a press would move the bow.
-const furthest_finger = 0.82
+pub const furthest_finger = 0.82
 
 // Only one in this many places along the still lines is tried.
 const place_stride = 5

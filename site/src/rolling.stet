@@ -4,7 +4,7 @@ import ./patterns { Pattern }
 import ./rubbing { Contact, Share, full, margin }
 
 // Favors that total less than this can't take all that the roll has to give.
-const least_total = full / 5
+pub const least_total = full / 5
 
 // A pattern that's left alone with less favor than this is nearly choked.
 const least_clear = least_total / 2
