@@ -135,6 +135,11 @@ button.entry { position: relative; display: grid; gap: 0.3rem; width: 100%; padd
 .book > :has(.hint) { position: sticky; bottom: 0.5rem }
 .hint h3 { margin: 0; color: var(--chalk); font-size: 1.1rem; font-weight: 500 }
 .hint p { margin: 0; font-size: 0.9rem }
+.hint > .spread { flex-wrap: wrap; gap: 0.2rem 0.4rem; align-items: center }
+.hint [role="tablist"] { gap: 0.2rem; margin: 0; padding: 0; border: 0; box-shadow: none }
+.hint [role="tab"] { height: 1.75rem; min-height: 0; margin: 0; padding: 0 0.45rem; border-radius: var(--radius); font-size: 0.8rem }
+.hint [role="tab"][aria-selected="true"] { border-color: var(--chalk); color: var(--chalk); background: rgb(143 240 224 / 0.14) }
+.hint [role="tabpanel"] { display: grid; gap: 0.4rem; margin: 0; padding: 0 }
 .hint .pair { grid-template-columns: auto auto }
 
 .options { grid-area: options; align-content: center; padding: 0; border: 0 }

@@ -1,8 +1,9 @@
 // The book of figures, which also shows how each pattern is faring as the gong is played.
 import icons { Icon }
+import widgets/tabs
 import ./collection
 import ./dinner
-import ./hint
+import ./hint { Side }
 import ./outline
 import ./patterns { Pattern }
 import ./rubbing
@@ -41,22 +42,40 @@ pub view Book() {
 }
 
 view Hint(pattern: Pattern) {
-  recipe = hint.recipe else return
-
   <div class="hint">
-    <h3>{pattern.title}</h3>
-    <p>
-      if hint.is_met {
-        "That’s the one. Watch them run."
-      } else {
-        {words.directions(recipe, dinner.needs_pressure, dinner.needs_grains)}
-      }
-    </p>
-    <div class="pair">
-      <button disabled={hint.is_met} on.click={hint.follow()}>"Set it up for me"</button>
-      <button on.click={hint.put_away()}>"Put away"</button>
+    <div class="spread">
+      <h3>{pattern.title}</h3>
+      <tabs.Tabs id="sides" aria-label="Ways to play it" items={Side.all} selected={hint.side} on.select={hint.turn_to(value)}>
+        view label(side) { {side.title} }
+      </tabs.Tabs>
     </div>
+    <tabs.Panel id="sides">
+      <p>
+        if hint.is_met {
+          "That’s the one. Watch them run."
+        } else {
+          {words.directions(hint.recipe, dinner.needs_pressure, dinner.needs_grains)}
+        }
+      </p>
+      <div class="pair">
+        match hint.side {
+          :rub => <button disabled={hint.is_met} on.click={hint.follow()}>"Set it up for me"</button>
+          :roll => <RollButton/>
+        }
+        <button on.click={hint.put_away()}>"Put away"</button>
+      </div>
+    </tabs.Panel>
   </div>
+}
+
+// It's one button for both jobs, so that it keeps the focus.
+view RollButton() {
+  <button
+    disabled={hint.is_met or hint.next_ring is none}
+    on.click={if hint.is_roll_in_place { hint.show_finger() } else { hint.start_roll() }}
+  >
+    if hint.is_roll_in_place { "Show me a finger" } else { "Start the roll" }
+  </button>
 }
 
 view Entry(pattern: Pattern) {

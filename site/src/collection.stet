@@ -8,7 +8,6 @@ import ./discovery
 import ./gong
 import ./outline
 import ./patterns { Pattern }
-import ./rolling
 import ./rubbing { margin }
 
 const time_between_looks = 400ms
@@ -63,7 +62,7 @@ task watch_for_figures {
     await sleep(time_between_looks)
     save()
     pattern = dinner.plate.loudest() else continue
-    is_solo = dinner.is_rolling and rolling.is_solo(dinner.contacts, pattern)
+    is_solo = dinner.is_solo(pattern)
     if (if is_solo { @rolled } else { @drawn }).has(pattern) { continue }
     lines = @outlines[Int(pattern)]
     if discovery.is_drawn(dinner.grains.grains, dinner.atlas.shape(pattern), lines) {

@@ -6,6 +6,7 @@ import ./grain { Kind }
 import ./hands { Hand, Notch }
 import ./herd { Herd }
 import ./paint/ripples { Ripple }
+import ./patterns { Pattern }
 import ./point { Point }
 import ./rolling
 import ./rubbing
@@ -109,6 +110,9 @@ pub fn advance(seconds: F64) {
   for edit blow in @blows { blow.age += seconds }
   @blows.retain(blow => blow.age < ripples.lifetime)
 }
+
+// Whether a roll drives this pattern alone, and it isn't nearly choked.
+pub fn is_solo(pattern: Pattern) -> Bool { @is_rolling and rolling.is_solo(@contacts, pattern) }
 
 pub fn pick_up(chosen: Tool) { @tool = chosen }
 

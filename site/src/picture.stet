@@ -36,8 +36,8 @@ pub fn paint(pen: CanvasRenderingContext2D, easel: Easel) {
   ripples.paint(pen, dinner.blows)
   seeds.paint(pen, dinner.grains.grains)
   if dinner.is_rolling { mallet.paint(pen, dinner.roll_spot, easel.seconds) }
-  if not hint.is_met and hint.wanted is some(pattern) and hint.recipe is some(recipe) {
-    marks.paint_hint(pen, collection.outlines[Int(pattern)], recipe)
+  if not hint.is_met and hint.wanted is some(pattern) {
+    marks.paint_hint(pen, collection.outlines[Int(pattern)], hint.recipe?.notch, hint.rings)
   }
 
   fingers.paint(pen, dinner.hand.places())

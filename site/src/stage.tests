@@ -88,11 +88,7 @@ test "every way of rubbing ends a roll, and the book shows the bow again" {
     "button" => tab.click("Rub the rim")
     "key" => tab.press("b")
     "turn" => tab.press("]")
-    else => {
-      for label in ["Stop the roll", "Onion", "Roll the mallet", "Set it up for me"] {
-        tab.click(label)
-      }
-    }
+    else => for label in ["Onion", "Rub it", "Set it up for me"] { tab.click(label) }
   }
 
   expect status(tab).starts_with("Rubbing at") and tab.is_visible("Roll the mallet")

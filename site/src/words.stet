@@ -50,15 +50,20 @@ pub fn entry(pattern: Pattern, is_drawn: Bool, is_rolled: Bool) -> Text {
   if is_drawn { "{pattern.title}, drawn" } else { "{pattern.title}" }
 }
 
-pub fn directions(recipe: Recipe, needs_pressure: Bool, needs_grains: Bool) -> Text {
+// A hint's rolling side has no recipe.
+pub fn directions(recipe: Recipe?, needs_pressure: Bool, needs_grains: Bool) -> Text {
+  var text: Text = recipe.map(how_to_rub) else "Roll the mallet, and rest fingers on or near the lines until nothing else sounds."
+  if needs_pressure { text += " Press harder." }
+  if needs_grains { text += " Pour more grains." }
+  text
+}
+
+fn how_to_rub(recipe: Recipe) -> Text {
   fingers = if recipe.fingers.is_empty() {
     "no fingers down"
   } else {
     "just one finger, in the ring"
   }
 
-  var text = "Rub at {hands.clock_time(recipe.notch)}, with {fingers}."
-  if needs_pressure { text += " Press harder." }
-  if needs_grains { text += " Pour more grains." }
-  text
+  "Rub at {hands.clock_time(recipe.notch)}, with {fingers}."
 }

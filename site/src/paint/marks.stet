@@ -1,17 +1,17 @@
 // Chalk marks on the gong: a hint's lines and rings, and the keyboard's cursor.
 import browser
 import math { tau }
-import ../hands
+import ../hands { Notch }
 import ../outline { Stroke }
 import ../point { Point }
-import ../recipes { Recipe }
+import ../recipes
 
 type Pen = CanvasRenderingContext2D
 
 const chalk = "#8ff0e0"
 const ring_radius = recipes.snapping_distance
 
-pub fn paint_hint(pen: Pen, lines: [Stroke], recipe: Recipe) {
+pub fn paint_hint(pen: Pen, lines: [Stroke], bow: Notch?, fingers: [Point]) {
   pen.begin_path()
   for stroke in lines {
     pen.move_to(stroke.from.x, stroke.from.y)
@@ -21,8 +21,8 @@ pub fn paint_hint(pen: Pen, lines: [Stroke], recipe: Recipe) {
   pen.stroke_style = "rgb(143 240 224 / 0.6)"
   pen.line_width = 0.005
   pen.stroke()
-  paint_ring(pen, hands.spot_of(recipe.notch), "bow")
-  for place in recipe.fingers { paint_ring(pen, place, "finger") }
+  if bow is some(notch) { paint_ring(pen, hands.spot_of(notch), "bow") }
+  for place in fingers { paint_ring(pen, place, "finger") }
 }
 
 fn paint_ring(pen: Pen, middle: Point, label: Str) {
