@@ -32,6 +32,9 @@ const firm_pressure = 80
 // The hand that swings the mallet can't hold the bow as well.
 type Playing = nothing | rub | roll
 
+// All that the guest has set, which stays the same for as long as the gong is left alone.
+pub data Setting { drive: Drive?, fingers: List<Point>, poured: Int }
+
 pub live atlas = Atlas()
 
 pub var plate = Gong(@atlas)
@@ -71,9 +74,7 @@ pub live is_muffled = rubbing.shares(@contacts).all(share => share < rubbing.ful
 pub live is_ringing = @plate.loudest() is not none
 pub live needs_pressure = @pressure < least_pressure
 pub live needs_grains = @tally.on_gong < fewest_grains
-
-// This stays the same for as long as the gong is left alone.
-pub live setting = (@drive, @hand.places(), @tally.poured)
+pub live setting = Setting { drive: @drive, fingers: @hand.places(), poured: @tally.poured }
 
 task lay_the_table {
   scatter_afresh()

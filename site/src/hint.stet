@@ -25,6 +25,9 @@ pub var side = Side.rub
 // The places in `solo` that the guest has asked to be shown.
 var shown: List<Point> = []
 
+// How the gong was left, when a figure or a mark was last seen through.
+var as_left: dinner.Setting? = none
+
 pub live recipe = if @side == :rub and @wanted is some(pattern) {
   recipes.find(dinner.atlas, pattern)
 } else {
@@ -137,7 +140,7 @@ pub fn follow() {
   dinner.rub_at(steps.notch)
   dinner.press_firmly()
   dinner.prepare_grains()
-  see_through(pattern)
+  see_through(pattern, :rub)
 }
 
 pub fn start_roll() {
@@ -173,18 +176,29 @@ task forget_rings {
   @shown.clear()
 }
 
+// The guest rests the fingers, so a mark's time starts at their last touch while the hint is met.
+task see_a_mark_through {
+  run while @is_met and @side == :roll
+  restart on @wanted, dinner.setting
+
+  // Asking for the same hint again mustn't put off what's under way.
+  if see_through.running and @as_left == dinner.setting { return }
+  if @wanted is some(pattern) { see_through(pattern, :roll) }
+}
+
 // A bunched herd can stop on just the nearest lines, and never draw the rest. A few knocks nearly
 // always spread it, and leave the spilled grains where they are.
-action see_through(pattern: Pattern) {
+action see_through(pattern: Pattern, way: Side) {
   restart if running
 
-  as_left = copy dinner.setting
+  @as_left = dinner.setting
   for knocks in 0..=most_knocks {
     await sleep(if knocks == 0 { time_to_draw } else { time_after_a_knock })
 
     // The grains stand still in a hidden tab, so this waits with them.
     _ = await Window.next_frame()
-    if collection.drawn.has(pattern) or dinner.setting != as_left { return }
+    done = if way == :roll { collection.rolled } else { collection.drawn }
+    if done.has(pattern) or @as_left != dinner.setting { return }
     if knocks < most_knocks { dinner.knock(Point {}) } else { dinner.scatter_afresh() }
   }
 }

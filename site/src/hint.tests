@@ -433,3 +433,70 @@ test "following each rolling hint in turn earns every mark, each within 20 secon
 
   expect tab.is_visible("Wedding cake completes your marks. Encore!") and tally(tab)[2] == 10_024
 }
+
+// The bun is in the book already, so only its mark is missing. This is as slow as the stuck rub.
+fn open_stuck_roll() -> BrowserTab {
+  tab = open_bare_gong()
+  tab.store(:unsent, "figures", `{"drawn":["bun"]}`)
+  tab.set_frame_rate(2)
+  start_rolling(tab, "Hot cross bun")
+  wait(4s)
+  follow_the_rings(tab, :bun)
+  tab
+}
+
+test "a mark that's stuck is knocked 6 seconds after its hint is met, and scattered after 15" {
+  set_time_limit(3m)
+  tab = open_stuck_roll()
+  wait(4s)
+  if each(false, true) { tab.click("Hot cross bun, drawn") }
+  expect not becomes_true(1900ms, () => is_knocked(tab))
+  expect becomes_true(1s, () => is_knocked(tab))
+  expect not becomes_true(8900ms, () => tally(tab)[1] == 0)
+  expect becomes_true(2s, () => tally(tab) == [10_024, 0, 10_024])
+  expect status(tab).ends_with("Hot cross bun alone, 111 Hz")
+}
+
+test "a change while a rolling hint is still met starts its mark's time afresh" {
+  set_time_limit(2m)
+  tab = open_stuck_roll()
+  wait(2s)
+  tab.type("Pressure", "90")
+  expect not becomes_true(5900ms, () => is_knocked(tab))
+  expect becomes_true(1s, () => is_knocked(tab))
+}
+
+test "once the guest has taken over, a mark is neither knocked nor scattered for" {
+  set_time_limit(3m)
+  tab = open_stuck_roll()
+  wait(4s)
+  match each("stop", "elsewhere", "pressure", "finger") {
+    "stop" => tab.click("Stop the roll")
+    "elsewhere" => for key in ["r", "r"] { tab.press(key) }
+    "pressure" => tab.type("Pressure", "75")
+    else => tap(tab, 0.4, 0.4)
+  }
+
+  spilled = tally(tab)[1]
+  expect not becomes_true(20s, () => is_knocked(tab) or tally(tab)[1] < spilled)
+}
+
+test "a roll is knocked neither before its hint is met, nor once it has its mark" {
+  set_time_limit(3m)
+  tab = open_bare_gong()
+  start_rolling(tab, "Star anise")
+  expect not becomes_true(7s, () => is_knocked(tab))
+  follow_the_rings(tab, :anise)
+  expect not becomes_true(7s, () => is_knocked(tab)) and has_mark(tab, "Star anise")
+}
+
+test "a hint that's met by hand sees its mark through from a heap" {
+  set_time_limit(3m)
+  tab = open_bare_gong()
+  pour(tab, "Poppy", 30, 0.3, 0.2)
+  tab.click("Roll the mallet")
+  tab.click("Starfish")
+  rest_three_fingers(tab)
+  expect not becomes_true(15s, () => has_mark(tab, "Starfish"))
+  expect becomes_true(5s, () => has_mark(tab, "Starfish"))
+}
