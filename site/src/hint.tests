@@ -500,3 +500,40 @@ test "a hint that's met by hand sees its mark through from a heap" {
   expect not becomes_true(15s, () => has_mark(tab, "Starfish"))
   expect becomes_true(5s, () => has_mark(tab, "Starfish"))
 }
+
+test "a heap of salt under the bun, which is the slowest to draw, has its mark within 20 seconds" {
+  set_time_limit(3m)
+  tab = open_bare_gong()
+  start_rolling(tab, "Hot cross bun")
+  tab.click("Clear away")
+  pour(tab, "Salt", 40, 0.3, 0.2)
+  follow_the_rings(tab, :bun)
+  expect advice(tab) == "That’s the one. Watch them run."
+  expect becomes_true(20s, () => has_mark(tab, "Hot cross bun"))
+}
+
+// The extra finger leaves the bun a favor just over 0.1, so it gets about half of the pressure.
+fn open_faint_solo(percent: Str, is_all_salt: Bool) -> BrowserTab {
+  tab = open_bare_gong()
+  if is_all_salt { pour(tab, "Salt", 40, 0.0, 0.0) }
+  start_rolling(tab, "Hot cross bun")
+  tab.type("Pressure", percent)
+  tap(tab, 0.5, 0.404)
+  follow_the_rings(tab, :bun)
+  expect advice(tab) == "That’s the one. Watch them run."
+  tab
+}
+
+fn bun_glows(tab: BrowserTab, level: Str) -> Bool {
+  tab.attribute(css("[data-tip='Hot cross bun']"), "style") == "--glow: {level};"
+}
+
+test "a faint solo has its mark within 20 seconds, and is urged on only while that's overdue" {
+  set_time_limit(3m)
+  tab = open_faint_solo("80", each(false, true))
+  wait(5900ms)
+  expect bun_glows(tab, "0.4")
+  expect becomes_true(14s, () => has_mark(tab, "Hot cross bun"))
+  wait(1s)
+  expect bun_glows(tab, "0.4")
+}
