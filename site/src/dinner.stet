@@ -30,10 +30,10 @@ const fewest_grains = 2000
 const firm_pressure = 80
 
 // The hand that swings the mallet can't hold the bow as well.
-type Playing = nothing | rub | roll
+pub type Playing = nothing | rub | roll
 
 // All that the guest has set, which stays the same for as long as the gong is left alone.
-pub data Setting { drive: Drive?, fingers: List<Point>, poured: Int }
+pub data Setting { playing: Playing, spot: Point, pressure: Int, fingers: List<Point>, poured: Int }
 
 pub live atlas = Atlas()
 
@@ -49,8 +49,11 @@ pub var blows: List<Ripple> = []
 // The pressure of a rub or a roll, in percent.
 pub var pressure = firm_pressure
 
+// A roll beats this many times as hard as the pressure says. It's 1 unless the roll is urged on.
+var urge = 1.0
+
 // Whether a jar has poured since the last scattering.
-var has_heap = false
+pub var has_heap = false
 
 var rolls = Dice(u32(Random.below(1_000_000_000)))
 
@@ -60,7 +63,7 @@ pub live is_rolling = @playing == :roll
 live drive: Drive? = match @playing {
   :nothing => none
   :rub => Drive.rub(@notch, F64(@pressure) / 100.0)
-  :roll => Drive.roll(@roll_spot, F64(@pressure) / 100.0)
+  :roll => Drive.roll(@roll_spot, @urge * (F64(@pressure) / 100.0))
 }
 
 // The patterns are measured at the mallet during a roll, and otherwise at the bow, even if it's lifted.
@@ -74,7 +77,7 @@ pub live is_muffled = rubbing.shares(@contacts).all(share => share < rubbing.ful
 pub live is_ringing = @plate.loudest() is not none
 pub live needs_pressure = @pressure < least_pressure
 pub live needs_grains = @tally.on_gong < fewest_grains
-pub live setting = Setting { drive: @drive, fingers: @hand.places(), poured: @tally.poured }
+pub live setting = Setting { playing: @playing, spot: @spot, pressure: @pressure, fingers: @hand.places(), poured: @tally.poured }
 
 task lay_the_table {
   scatter_afresh()
@@ -94,7 +97,7 @@ pub fn advance(seconds: F64) {
       and match given {
         none => not old @is_rubbing and not old @is_rolling
         some(:rub(at, hard)) => old @is_rubbing and at == old @notch and identical(hard, force)
-        some(:roll(at, hard)) => old @is_rolling and not old @is_rubbing and identical(at, old @roll_spot) and identical(hard, force)
+        some(:roll(at, hard)) => old @is_rolling and not old @is_rubbing and identical(at, old @roll_spot) and identical(hard, old @urge * force)
       }
   }
 
@@ -151,6 +154,17 @@ pub fn roll_at(place: Point) {
 pub fn toggle_roll(place: Point) {
   if @is_rolling { @playing = :nothing } else { roll_at(place) }
 }
+
+// A solo that's barely clear of choking gets half of the pressure, which is too little to clear the
+// metal. If the guest is pressing firmly, this has the mallet make up the difference.
+pub fn urge_on(pattern: Pattern) {
+  claim if old @pressure < 80 or not old @is_rolling { identical(@urge, old @urge) }
+
+  if @pressure < firm_pressure or not is_solo(pattern) { return }
+  @urge = F64(rubbing.full) / F64(rolling.shares(@contacts)[Int(pattern)])
+}
+
+pub fn ease_off() { @urge = 1.0 }
 
 // Returns the finger's id, if there was one to spare.
 pub fn rest_finger(place: Point) -> Int? {

@@ -18,7 +18,8 @@ const mallet_force = 0.55
 // A pattern that has faded to this level has stopped.
 const faintest = 0.004
 
-// What keeps the gong sounding. A pressure is from 0 to 1.
+// What keeps the gong sounding. A pressure is from 0 to 1, except that a faint roll may be urged on
+// beyond that, until its one pattern is at that level.
 pub type Drive = rub(notch: Notch, pressure: F64) | roll(spot: Point, pressure: F64)
 
 pub type Gong { pub readonly atlas: Atlas, levels: List<F64>, jolt: F64 = 0.0 }

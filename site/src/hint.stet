@@ -199,8 +199,20 @@ action see_through(pattern: Pattern, way: Side) {
     _ = await Window.next_frame()
     done = if way == :roll { collection.rolled } else { collection.drawn }
     if done.has(pattern) or @as_left != dinner.setting { return }
-    if knocks < most_knocks { dinner.knock(Point {}) } else { dinner.scatter_afresh() }
+    dinner.urge_on(pattern)
+
+    // The bun can take six seconds to draw after a scattering, which is the only cure for a heap.
+    is_urgent = pattern == :bun and dinner.has_heap and knocks == most_knocks - 1
+    if knocks == most_knocks or is_urgent { return dinner.scatter_afresh() }
+    dinner.knock(Point {})
   }
+}
+
+// A roll is urged on only until it has its mark, or the guest takes over.
+task stop_urging {
+  restart on dinner.setting, collection.rolled
+
+  dinner.ease_off()
 }
 
 // A fine pattern needs its finger within a few pixels of the line, so the hint's ring draws it in.

@@ -537,3 +537,14 @@ test "a faint solo has its mark within 20 seconds, and is urged on only while th
   wait(1s)
   expect bun_glows(tab, "0.4")
 }
+
+test "a faint solo isn't urged on below 80%, or once the guest has taken over" {
+  set_time_limit(3m)
+  is_firm = each(false, true)
+  tab = open_faint_solo(if is_firm { "80" } else { "75" }, true)
+  wait(7s)
+  expect bun_glows(tab, if is_firm { "0.8" } else { "0.4" })
+  tab.type("Pressure", "100")
+  wait(1s)
+  expect bun_glows(tab, "0.5")
+}
