@@ -29,7 +29,7 @@ pub view Book() {
       } else {
         <p class="advice">
           if dinner.is_rolling {
-            "A bar shows how much your roll favors that pattern, and all that have one sound. "
+            "A bar shows how much your roll favors that pattern. Leave just one for its mark. "
           } else {
             "A bar shows how much your rub favors that pattern, and the longest wins. "
           }

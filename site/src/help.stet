@@ -20,6 +20,12 @@ pub view Help(on.close) {
       "move most where it rubs. A finger kills those that move beneath it, and spares any that "
       "have a still line there. Nine figures come from the bow alone, and the rest need a finger."
     </p>
+    <p>
+      "Hold the mallet down for a drum roll, which goes on when you let go. The bow locks on to one "
+      "pattern, but a roll shares the pressure among all that move beneath it. Thin that chord, "
+      "finger by finger, until one figure is left alone. Once the grains draw it, it earns a "
+      "mallet mark in your book. A hint’s “Roll it” side will help."
+    </p>
     <div class="key-lists">
       <div>
         <h3>"Keys"</h3>

@@ -46,7 +46,8 @@ test "the arrow keys still work the slider, and Enter still presses a button" {
 test "the help lists the keys, and keeps them from the gong while it's open" {
   tab = open_gong()
   tab.click("How it works")
-  expect tab.is_visible("Move the bow clockwise")
+  expect tab.is_visible("Move the bow clockwise") and tab.is_visible("Roll at your aim, or stop")
+  expect tab.has_text(css("dialog"), "Hold the mallet down for a drum roll")
   tab.press("]")
   tab.press("escape")
   expect tab.count(css("dialog")) == 0 and status(tab).starts_with("Rubbing at half past 2")

@@ -136,3 +136,54 @@ test "the mallet is seen to drum" {
   seen = List.filled_by(10, _ => shows_mallet(tab, 0.38, 0.46))
   expect seen.has(true) and seen.has(false)
 }
+
+// Beside the book the caption has room for one line, and a second would fill the stage's width.
+fn is_caption_whole(tab: BrowserTab, width: Int, height: Int) -> Bool {
+  (caption, stage) = (tab.bounding_box(css(".caption")), tab.bounding_box(css(".stage")))
+  caption.x >= 0.0
+    and caption.x + caption.width <= F64(width)
+    and caption.y + caption.height <= F64(height)
+    and not tab.overflows_horizontally(css(".caption"))
+    and (width < height or caption.width < stage.width)
+}
+
+test "a roll's captions are whole, and don't move the gong, on a phone and on a laptop" {
+  set_time_limit(3m)
+  (width, height) = each((390, 844), (1366, 650), (1366, 800))
+  tab = open_bare_gong()
+  tab.resize(width, height)
+  tab.click("Roll the mallet")
+  tab.type("Pressure", each("80", "30"))
+
+  // Pointing at the gong may scroll the page to it.
+  tab.hover(css(canvas))
+  place = tab.bounding_box(css(canvas))
+  for (x, y) in three_fingers[..] + [(0.5, 0.0)] {
+    tap(tab, x, y)
+    expect is_caption_whole(tab, width, height) and tab.bounding_box(css(canvas)) == place
+  }
+}
+
+test "a mark can be seen, and a rolling hint read and pressed, on a phone and on a laptop" {
+  set_time_limit(3m)
+  (width, height) = each((390, 844), (1366, 650), (1366, 800))
+  tab = open_bare_gong()
+  tab.resize(width, height)
+  tab.store(:unsent, "figures", `{"drawn":["pie"]}`)
+  tab.store(:unsent, "marks", `{"rolled":["bun"]}`)
+  mark = tab.bounding_box(css(".mark"))
+  expect mark.width >= 16.0 and mark.overlaps(tab.bounding_box("Hot cross bun, drawn and rolled"))
+  expect not mark.overlaps(tab.bounding_box("Sliced pie, drawn")) and mark.x >= 0.0
+
+  // This has the longest title, and the hint has both of its extra sentences.
+  tab.type("Pressure", "30")
+  tab.click("Squash blossom")
+  for label in ["Roll it", "Rub it", "Roll it", "Start the roll", "Show me a finger", "Put away"] {
+    (button, hint) = (tab.bounding_box(label), tab.bounding_box(css(".hint")))
+    expect hint.x < button.x and button.x + button.width < hint.x + hint.width
+    expect hint.y + hint.height <= F64(height) and not tab.overflows_horizontally(label)
+    tab.click(label)
+  }
+
+  expect status(tab).starts_with("Rolling: Squash blossom") and tab.count(css(".hint")) == 0
+}
