@@ -36,7 +36,8 @@ undone, and a reload doesn't bring back the grains. That's by design.
 
 A roll follows the pointer that started it, to at most 0.9 radii from the middle, and goes on once
 that's let go, whatever tool is picked next. The button starts it where it last rolled, and R at the
-keyboard's aim. Starting a roll lifts the bow. Rubbing ends it, and so does a blow of the mallet.
+keyboard's aim. Enter strikes just one blow, however long it's held. Starting a roll lifts the bow.
+Rubbing ends it, and so does a blow of the mallet.
 
 A pattern's favor is its motion at the mallet, less twice its motion under all the fingers. A roll
 drives every pattern whose favor is above zero: at the pressure, times its favor, divided by the
@@ -44,7 +45,8 @@ total of those favors, or by 0.2 if that's more. The caption names the most favo
 earlier in the book on a tie. The book's bars and crosses show the roll while it lasts.
 
 A figure earns a mallet mark when a roll drives it alone, not nearly choked, and the grains draw it.
-It then counts as drawn too. Marks are kept as safely as figures, and an older book opens with none.
+It then counts as drawn too, with no second message unless that completes the book. Marks are kept as
+safely as figures, and an older book opens with none.
 
 ### Hints
 
@@ -71,8 +73,18 @@ does pouring or clearing away.
 grains. It places no finger. "Start the roll" lifts the fingers, rolls at a good place for the
 figure, and provides pressure and grains as setting up does. While the roll is there, "Show me a
 finger" adds a ring at each press, three at most, until a finger in each would leave the figure
-alone. From the moment that this side is met, the same knocks and scattering see its mark through,
-so at 80% or more a gong that's left alone has the mark within 20 seconds.
+alone. The rings go when the roll stops or moves. Showing one picks the finger tool, as choosing a
+figure does.
+
+From the moment that this side is met, the same knocks and scattering see its mark through, so at 80%
+or more a gong that's left alone has the mark within 20 seconds. Stopping or moving the roll calls
+that off too. Two cases need more help than that, to keep the 20 seconds:
+
+- A figure that's alone with a favor below 0.2 gets as little as half of the pressure, which may never
+  clear the metal. So if its mark is missing after 6 seconds at 80% or more, the roll is urged on: it
+  drives that figure at the whole pressure, until the mark is earned or the guest changes anything.
+- The Hot cross bun can take six seconds to draw after a scattering. So if a jar has poured since the
+  last one, its scattering comes at 12 seconds, in place of the third knock.
 
 Messages show at the top of the window, and never cover a hint or take a press that's meant for the
 gong. On a narrow screen they lie over the gong and let presses through, so those that go by
@@ -100,6 +112,20 @@ and that a later pattern in the book has a higher rate of fading than an earlier
 Where each notch is, how much a pattern moves at one place, and rounding that to millionths are only
 tested. So is the ringing itself: that it follows the drive, fades with the high notes first, and is
 woken by the mallet and killed by a finger.
+
+**A roll drives just the patterns that the fingers spare.** Given how much each pattern moves at the
+mallet and under the fingers, these are proved (`rolling.stet`):
+
+- A pattern gets a share of the roll exactly when its favor is above zero, and a more favored one
+  never gets less.
+- Its share is its favor over the total of those favors, or over 0.2 if that's more, rounded up to a
+  millionth.
+- The list that the caption is written from has just those patterns, most favored first, and in the
+  book's order on a tie.
+
+It's also proved that each step of a roll is shared out by what's measured at the mallet and under
+every finger, and that no step is both a rub and a roll (`gong.stet`). That the ringing follows those
+shares, times the pressure, is only tested.
 
 **A grain hops only when the shaking beneath it is strong enough.** Each grain has its own
 threshold. These are proved (`grain.stet`, `herd.stet`, `gong.stet`):
@@ -130,31 +156,38 @@ are only tested.
 **The fingers.** It's proved that at most five rest on the gong, all of them on the metal, and that
 resting, sliding or lifting one does just that, and leaves the others alone (`hands.stet`).
 
-**The book.** It's proved that a figure is added only once it's judged to be drawn, which it never is
-while over a quarter of the grains on the gong are off its lines, and that adding figures to a saved
-book drops none (`discovery.stet`, `collection.stet`). The exact shares that it needs, that its lines
-have to be covered, and that a drawn figure does go in the book are only tested. So is the book's
-outlasting a crash, a failed save and another tab's save.
+**The book.** It's proved that a figure or a mark is added only once it's judged to be drawn, which it
+never is while over a quarter of the grains on the gong are off its lines, and that adding figures or
+marks to a saved list drops none (`discovery.stet`, `collection.stet`). It's proved too that the step
+that adds them is asked for a mark only during a roll that favors that figure by at least 0.1, and no
+other at all. The exact shares that a figure needs, that its lines have to be covered, and that the
+step then adds just what was asked for are only tested. So are that a drawn figure or an earned mark
+does go in the book, and the book's outlasting a crash, a failed save and another tab's save.
 
 **The page hands those rules the right things.** These are proved (`dinner.stet`), assuming that
 Stet's experimental model of a page is right:
 
 - In each step the gong is given every finger, and the bow's notch and pressure exactly while it's
-  rubbing. The grains are then shaken once, for the same time.
-- The mallet lifts the bow, and strikes the gong once at the place that it's given. A jar that isn't
-  empty pours one pinch, of the kind and at the place that it's given.
-- Clearing away leaves no grains, and leaves the bow and the fingers alone.
+  rubbing. It's given the roll's place, and the pressure times any urging, exactly while the mallet
+  rolls, which is never while the bow rubs. The grains are then shaken once, for the same time.
+- Starting a roll lifts the bow, and rubbing ends a roll.
+- A blow of the mallet lifts the bow, ends any roll, and strikes the gong once at the place that it's
+  given. A jar that isn't empty pours one pinch, of the kind and at the place that it's given.
+- Clearing away leaves no grains, and leaves the bow, the roll and the fingers alone.
 - "Set it up for me" takes these two steps, once each (`hint.stet`). One raises a pressure below 80%
   to 80%, and leaves a higher one. The other tops the grains up exactly when fewer than 2,000 are on
   the gong, scatters them exactly then or if a pour has been noted, and otherwise leaves them as they
   are. Each pour is noted, and scattering afresh clears the note. That nothing else touches the note
   is only tested.
+- "Start the roll" takes the same two steps, and lifts the fingers. Neither it nor "Show me a finger"
+  rests one.
 
 The compiler checks that nothing else steps the gong or the grains, that only saving the book writes
 to the browser's storage, and that the page sends nothing (`app.stet`).
 
 Everything else is only tested. That includes turning a press or a key into a place, the length of a
-step, when a hint is met, its rings, that every figure that's set up is drawn within 20 seconds,
+step, when a press becomes a roll and how far out it goes, when a hint is met, its rings, when a roll
+is urged on, and the 20 seconds for a figure that's set up or a mark whose hint is met. It includes
 where messages lie, and that the page shows the right tally, caption and picture. The tests read
 lopsided figures and heaps back from the canvas, so a mirror image fails them. They compare a saved
 picture with the canvas too, and check that each kind of grain is painted above its place in a hop.
@@ -164,8 +197,9 @@ The tests check which notes are sent to the speaker and how loudly, but nobody h
 
 Each pattern is one or two Bessel waves of a round plate, fixed in place and evened out so that
 grains stir everywhere off its lines. The pitches are squeezed into three octaves. The bow locks on
-to one pattern while its rivals murmur. Grains don't collide, their hops lean toward the quiet, a
-new note flings them further, and the edge throws most of them back.
+to one pattern while its rivals murmur. A roll is a steady drive, whose single beats are only
+painted. Grains don't collide, their hops lean toward the quiet, a new note flings them further, and
+the edge throws most of them back.
 
 ## The code
 
@@ -173,14 +207,14 @@ It's all in site/src.
 
 | Part | Files |
 |-|-|
-| The gong's rules | `bessel`, `patterns`, `shape`, `rubbing`, `hands`, `gong`, `shaking` |
+| The gong's rules | `bessel`, `patterns`, `shape`, `rubbing`, `rolling`, `hands`, `gong`, `shaking` |
 | The grains' rules | `grain`, `herd`, `tools`, with `point` and `dice` |
-| The book's rules | `outline`, `recipes`, `discovery` |
+| The book's rules | `outline`, `recipes`, `solos`, `discovery` |
 | State and input | `dinner`, `gestures`, `keys`, `collection`, `hint`, `sound`, `speaker` |
 | Views | `app`, `stage`, `controls`, `book`, `options`, `help`, `words` |
 | Painting | `picture`, `framing` and paint/ |
 
-The page uses Stet's look, icons, dialog, toasts, tooltips and shortcuts. It leaves out
+The page uses Stet's look, icons, dialog, toasts, tooltips and shortcuts, and its tabs for a hint's two
+sides. The tools aren't tabs, since they change what a press does, and have no panels. It leaves out
 extra/gestures, which merges all the pointers into one pan or zoom, where each pointer here holds its
-own bow, finger or jar. It leaves out widgets/tabs too, since the tools change what a press does, and
-have no panels.
+own bow, finger, mallet or jar.

@@ -45,7 +45,13 @@ view Hint(pattern: Pattern) {
   <div class="hint">
     <div class="spread">
       <h3>{pattern.title}</h3>
-      <tabs.Tabs id="sides" aria-label="Ways to play it" items={Side.all} selected={hint.side} on.select={hint.turn_to(value)}>
+      <tabs.Tabs
+        id="sides"
+        aria-label="Ways to play it"
+        items={Side.all}
+        selected={hint.side}
+        on.select={hint.turn_to(value)}
+      >
         view label(side) { {side.title} }
       </tabs.Tabs>
     </div>
@@ -59,7 +65,9 @@ view Hint(pattern: Pattern) {
       </p>
       <div class="pair">
         match hint.side {
-          :rub => <button disabled={hint.is_met} on.click={hint.follow()}>"Set it up for me"</button>
+          :rub => <button disabled={hint.is_met} on.click={hint.follow()}>
+            "Set it up for me"
+          </button>
           :roll => <RollButton/>
         }
         <button on.click={hint.put_away()}>"Put away"</button>

@@ -66,7 +66,8 @@ live drive: Drive? = match @playing {
   :roll => Drive.roll(@roll_spot, @urge * (F64(@pressure) / 100.0))
 }
 
-// The patterns are measured at the mallet during a roll, and otherwise at the bow, even if it's lifted.
+// The patterns are measured at the mallet during a roll, and otherwise at the bow, even if it's
+// lifted.
 live spot = if @is_rolling { @roll_spot } else { hands.spot_of(@notch) }
 
 pub live tally = @grains.tally()
@@ -77,7 +78,17 @@ pub live is_muffled = rubbing.shares(@contacts).all(share => share < rubbing.ful
 pub live is_ringing = @plate.loudest() is not none
 pub live needs_pressure = @pressure < least_pressure
 pub live needs_grains = @tally.on_gong < fewest_grains
-pub live setting = Setting { playing: @playing, spot: @spot, pressure: @pressure, fingers: @hand.places(), poured: @tally.poured }
+
+pub live setting = Setting {
+  playing: @playing,
+  spot: @spot,
+  pressure: @pressure,
+  fingers: @hand.places(),
+  poured: @tally.poured,
+}
+
+// The mallet never drums more than 0.9 radii from the middle, to within rounding.
+tested claim @roll_spot.length() < 0.900001
 
 task lay_the_table {
   scatter_afresh()
@@ -92,13 +103,14 @@ pub fn advance(seconds: F64) {
   claim Gong.ring.calls.size == 1
   claim before Gong.ring(_, elapsed, given, fingers) {
     force = F64(old @pressure) / 100.0
-    identical(elapsed, seconds)
-      and identical(fingers, (old @hand).places())
-      and match given {
-        none => not old @is_rubbing and not old @is_rolling
-        some(:rub(at, hard)) => old @is_rubbing and at == old @notch and identical(hard, force)
-        some(:roll(at, hard)) => old @is_rolling and not old @is_rubbing and identical(at, old @roll_spot) and identical(hard, old @urge * force)
-      }
+    identical(elapsed, seconds) and identical(fingers, (old @hand).places()) and match given {
+      none => not old @is_rubbing and not old @is_rolling
+      some(:rub(at, hard)) => old @is_rubbing and at == old @notch and identical(hard, force)
+      some(:roll(at, hard)) => old @is_rolling
+        and not old @is_rubbing
+        and identical(at, old @roll_spot)
+        and identical(hard, old @urge * force)
+    }
   }
 
   // The grains then feel the gong's own shaking, for the same time.

@@ -22,7 +22,12 @@ pub var shows_shaking = false
 pub fn toggle_shaking() { @shows_shaking = not @shows_shaking }
 
 // What the painter keeps from one frame to the next.
-pub data Easel { backdrop: OffscreenCanvas, glow_sheet: OffscreenCanvas, pose: bow.Pose, seconds: F64 = 0.0 }
+pub data Easel {
+  backdrop: OffscreenCanvas,
+  glow_sheet: OffscreenCanvas,
+  pose: bow.Pose,
+  seconds: F64 = 0.0,
+}
 
 pub fn paint(pen: CanvasRenderingContext2D, easel: Easel) {
   side = easel.backdrop.width

@@ -18,7 +18,12 @@ pub fn rubbing(
 }
 
 // `chord` has the patterns that the roll drives, most favored first.
-pub fn rolling(finger_count: Int, chord: [Pattern], is_muffled: Bool, needs_pressure: Bool) -> Text {
+pub fn rolling(
+  finger_count: Int,
+  chord: [Pattern],
+  is_muffled: Bool,
+  needs_pressure: Bool,
+) -> Text {
   sounding = match chord {
     [] => return "The fingers choke every pattern under the mallet. Move one, or lift it."
     [only] => "{only.title} alone, {note(only, is_muffled, needs_pressure)}"
@@ -52,7 +57,8 @@ pub fn entry(pattern: Pattern, is_drawn: Bool, is_rolled: Bool) -> Text {
 
 // A hint's rolling side has no recipe.
 pub fn directions(recipe: Recipe?, needs_pressure: Bool, needs_grains: Bool) -> Text {
-  var text: Text = recipe.map(how_to_rub) else "Roll the mallet, and rest fingers on or near the lines until nothing else sounds."
+  var text: Text = recipe.map(how_to_rub)
+    else "Roll the mallet, and rest fingers on or near the lines until nothing else sounds."
   if needs_pressure { text += " Press harder." }
   if needs_grains { text += " Pour more grains." }
   text
