@@ -22,6 +22,7 @@ Chromium.
 - **Choose a figure** in the book for a hint. Nine come from the bow alone, and the rest need a finger.
   A finger that's anywhere in the hint's ring is drawn to its middle. A ring that has drawn in a
   held finger goes on doing so until that press ends, even if the hint goes first.
+- **Turn on "Slow motion",** or press T, to watch the stampede at a quarter of its speed.
 - Sound is off until you turn it on. "How it works" lists the keys, which can do all of this too.
 
 A figure goes in the book once most of the grains are on its lines, and most of its lines have
@@ -89,6 +90,33 @@ that off too. Two cases need more help than that, to keep the 20 seconds:
 Messages show at the top of the window, and never cover a hint or take a press that's meant for the
 gong. On a narrow screen they lie over the gong and let presses through, so those that go by
 themselves have no button there.
+
+### Slow motion
+
+Slow motion is off when the page opens, and isn't kept. It slows what happens on the gong to a quarter
+of its speed: the ringing, the hops, the rolling on the cloth, a blow's ripple and the mallet's
+drumming. Every frame is still a step, so it's as smooth, and hops are as long and as high. A grain
+waits a frame or two between hops at either speed, so a whole figure takes a little less than four
+times as long.
+
+It doesn't slow the guest's hands, which include the bow's sawing, or the caption, the bars, hints
+and messages. The same bow or roll sounds the same patterns, at the same pitches, and figures and marks
+are earned by the same test. A flip takes effect in the next frame. It moves no grain, and leaves the
+bow, the roll, the fingers and the pressure as they are.
+
+A hint's 20 seconds are real ones in slow motion too, and the gong is never sped up to keep them.
+Turning slow motion on part way through isn't leaving the gong alone, so the 20 seconds then count
+from that flip. Once it has been on, a figure or a mark at 80% or more is seen through in this way:
+
+- There are no knocks. They'd fall on a herd that's still running, and leave it no time to recover.
+- If it's missing after 12 seconds, the grains are scattered afresh.
+- The Hot cross bun and the Sliced pie take longer to draw, and get stuck only under a heap. So if a
+  jar has poured since the last scattering, theirs comes at 3 seconds for the bun, and 9 for the pie.
+  Otherwise they're left for a minute.
+- A faint solo is urged on after 6 seconds as usual, or after 3 if it's the bun.
+
+Below 80% there are no 20 seconds to keep, so a mark gets the usual knocks and scattering, and slow
+motion makes the waits for them four times as long.
 
 ## The rules
 
