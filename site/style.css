@@ -143,6 +143,7 @@ button.entry { position: relative; display: grid; gap: 0.3rem; width: 100%; padd
 .hint .pair { grid-template-columns: auto auto }
 
 .options { grid-area: options; align-content: center; padding: 0; border: 0 }
+.switches { flex-wrap: wrap; gap: 0.6rem 1rem }
 
 .help { width: min(42rem, 100vw - 2rem); max-width: none; border: 1px solid var(--hairline); color: var(--cream); background: #14292a }
 .help h2 { font-size: 1.6rem }

@@ -29,6 +29,9 @@ const fewest_grains = 2000
 // This is enough even for salt alone.
 const firm_pressure = 80
 
+// Slow motion makes all that happens on the gong take this many times as long.
+pub const slowness = 4
+
 // The hand that swings the mallet can't hold the bow as well.
 pub type Playing = nothing | rub | roll
 
@@ -54,6 +57,8 @@ var urge = 1.0
 
 // Whether a jar has poured since the last scattering.
 pub var has_heap = false
+
+pub var is_slow = false
 
 var rolls = Dice(u32(Random.below(1_000_000_000)))
 
@@ -97,13 +102,18 @@ task lay_the_table {
   if not Window.matches_media("(prefers-reduced-motion: reduce)") { rub_at(@notch) }
 }
 
-pub fn advance(seconds: F64) {
-  // In every frame, the gong is given every finger, the bow exactly while it's rubbing, and the
-  // roll exactly while the mallet is rolling.
+// Moves the gong and the grains on by one frame, and returns how long that was for them.
+pub fn advance(real_seconds: F64) -> F64 {
+  // The gong gets a quarter of the frame's time in slow motion, and otherwise all of it.
+  spec passed = if old @is_slow { real_seconds / 4.0 } else { real_seconds }
+  claim identical(result, passed)
+
+  // In every frame, and at either speed, the gong is given every finger, the bow exactly while it's
+  // rubbing, and the roll exactly while the mallet is rolling.
   claim Gong.ring.calls.size == 1
   claim before Gong.ring(_, elapsed, given, fingers) {
     force = F64(old @pressure) / 100.0
-    identical(elapsed, seconds) and identical(fingers, (old @hand).places()) and match given {
+    identical(elapsed, passed) and identical(fingers, (old @hand).places()) and match given {
       none => not old @is_rubbing and not old @is_rolling
       some(:rub(at, hard)) => old @is_rubbing and at == old @notch and identical(hard, force)
       some(:roll(at, hard)) => old @is_rolling
@@ -116,15 +126,28 @@ pub fn advance(seconds: F64) {
   // The grains then feel the gong's own shaking, for the same time.
   claim Herd.advance.calls.size == 1
   claim before Herd.advance(_, elapsed, felt) {
-    identical(elapsed, seconds) and last Gong.shaking returned now and identical(felt, now)
+    identical(elapsed, passed) and last Gong.shaking returned now and identical(felt, now)
   }
 
   claim before Gong.shaking(_) { Gong.ring returned _ }
 
+  seconds = if @is_slow { real_seconds / F64(slowness) } else { real_seconds }
   @plate.ring(seconds, @drive, @hand.places())
   @grains.advance(seconds, @plate.shaking(), edit @rolls)
   for edit blow in @blows { blow.age += seconds }
   @blows.retain(blow => blow.age < ripples.lifetime)
+  seconds
+}
+
+pub fn toggle_slow_motion() {
+  claim @is_slow != old @is_slow
+
+  // A flip moves no grain, and leaves the ringing and all that the guest has set as they are.
+  claim identical(@grains, old @grains) and identical(@plate, old @plate)
+  claim @playing == old @playing and @notch == old @notch and identical(@roll_spot, old @roll_spot)
+  claim identical(@hand, old @hand) and @pressure == old @pressure and identical(@urge, old @urge)
+
+  @is_slow = not @is_slow
 }
 
 // Whether a roll drives this pattern alone, and it isn't nearly choked.

@@ -11,12 +11,18 @@ pub fn open_gong() -> BrowserTab {
   tab
 }
 
-// The gong has never sounded, and has no grains. A guest who wants less motion gets no first rub.
-pub fn open_bare_gong() -> BrowserTab {
+// The gong has never sounded, since a guest who wants less motion gets no first rub.
+pub fn open_quiet_gong() -> BrowserTab {
   tab = open_blank_tab()
   tab.set_frame_rate(20)
   tab.set_reduced_motion(true)
   tab.visit("/")
+  tab
+}
+
+// The gong has never sounded, and has no grains.
+pub fn open_bare_gong() -> BrowserTab {
+  tab = open_quiet_gong()
   tab.click("Clear away")
   tab
 }

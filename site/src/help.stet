@@ -26,6 +26,10 @@ pub view Help(on.close) {
       "finger by finger, until one figure is left alone. Once the grains draw it, it earns a "
       "mallet mark in your book. A hint’s “Roll it” side will help."
     </p>
+    <p>
+      "Turn on “Slow motion” to watch the gong and the grains at a quarter of their speed. Your "
+      "hands are as quick as ever, the notes keep their pitch, and figures and marks still count."
+    </p>
     <div class="key-lists">
       <div>
         <h3>"Keys"</h3>

@@ -20,6 +20,7 @@ pub type Action =
   | lift_fingers
   | scatter
   | toggle_sound
+  | toggle_slow_motion
   | move_cursor(Point)
   | use_tool
 
@@ -31,6 +32,7 @@ pub const anywhere: List<Command<Action>> = [
   Command { id: :lift_fingers, label: "Lift the fingers", keys: "l" },
   Command { id: :scatter, label: "Scatter afresh", keys: "s" },
   Command { id: :toggle_sound, label: "Sound on or off", keys: "m" },
+  Command { id: :toggle_slow_motion, label: "Slow motion on or off", keys: "t" },
   Command { id: :pick_up(:finger), label: "Use a finger", keys: "1" },
   Command { id: :pick_up(:mallet), label: "Use the mallet", keys: "2" },
   Command { id: :pick_up(:poppy), label: "Pour poppy seeds", keys: "3" },
@@ -90,6 +92,7 @@ fn perform(chosen: Action) {
     :lift_fingers => dinner.lift_all_fingers()
     :scatter => dinner.scatter_afresh()
     :toggle_sound => sound.toggle()
+    :toggle_slow_motion => dinner.toggle_slow_motion()
     :move_cursor(way) => @aim = (@cursor + way * cursor_step).kept_within(@reach)
     :use_tool => gestures.tap_face(@cursor)
   }

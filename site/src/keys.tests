@@ -100,7 +100,7 @@ test "holding Enter down rests a finger, and leaves it there" {
 fn settings(tab: BrowserTab) -> (List<Bool>, List<Text>, Int) {
   switches = [
     tab.is_enabled("Lift fingers"), tab.is_checked("Sound"), tab.is_visible("Rub the rim"),
-    tab.is_visible("Stop the roll"),
+    tab.is_visible("Stop the roll"), tab.is_checked("Slow motion"),
   ]
   (switches, tab.texts(css(".tools [aria-pressed='true']")), tally(tab)[2])
 }

@@ -1,4 +1,5 @@
 // The switches and buttons that aren't about the gong itself.
+import ./dinner
 import ./help { Help }
 import ./picture
 import ./sound
@@ -7,11 +8,12 @@ pub view Options() {
   var shows_help = false
 
   <section class="options" aria-label="Options">
-    <div class="spread">
+    <div class="spread switches">
       <Switch is_on={sound.is_on} on.flip={sound.toggle()}>"Sound"</Switch>
       <Switch is_on={picture.shows_shaking} on.flip={picture.toggle_shaking()}>
         "Show the shaking"
       </Switch>
+      <Switch is_on={dinner.is_slow} on.flip={dinner.toggle_slow_motion()}>"Slow motion"</Switch>
     </div>
     <div class="pair">
       <button on.click={picture.save()}>"Save a picture"</button>

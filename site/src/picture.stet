@@ -26,7 +26,7 @@ pub data Easel {
   backdrop: OffscreenCanvas,
   glow_sheet: OffscreenCanvas,
   pose: bow.Pose,
-  seconds: F64 = 0.0,
+  gong_seconds: F64 = 0.0,
 }
 
 pub fn paint(pen: CanvasRenderingContext2D, easel: Easel) {
@@ -40,7 +40,7 @@ pub fn paint(pen: CanvasRenderingContext2D, easel: Easel) {
   if @shows_shaking { glow.paint(pen, easel.glow_sheet, dinner.plate.shaking()) }
   ripples.paint(pen, dinner.blows)
   seeds.paint(pen, dinner.grains.grains)
-  if dinner.is_rolling { mallet.paint(pen, dinner.roll_spot, easel.seconds) }
+  if dinner.is_rolling { mallet.paint(pen, dinner.roll_spot, easel.gong_seconds) }
   if not hint.is_met and hint.wanted is some(pattern) {
     marks.paint_hint(pen, collection.outlines[Int(pattern)], hint.recipe?.notch, hint.rings)
   }

@@ -69,9 +69,10 @@ fn animate(canvas: HTMLCanvasElement) {
     now = await Window.next_frame()
     seconds = min(now - last_frame, longest_frame_ms) / 1000.0
     last_frame = now
-    dinner.advance(seconds)
+    easel.gong_seconds += dinner.advance(seconds)
+
+    // The bow is in the guest's hand, so it isn't slowed.
     easel.pose.follow(hands.bearing_of(dinner.notch), dinner.is_rubbing, seconds)
-    easel.seconds += seconds
     fit(canvas, edit easel)
     picture.paint(pen, easel)
   }
