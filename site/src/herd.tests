@@ -133,3 +133,18 @@ test "topping up brings each kind to the opening helping, spilled grains and all
   herd.top_up(edit dice)
   expect Kind.all.map(kind => herd.grains.count(grain => grain.kind == kind)) == [6000, 4000, 90]
 }
+
+test "a hop that's given a quarter of each frame goes through the same places, at the same heights" {
+  var fast = Herd(), dice = Dice(7)
+  fast.pour(each(Kind.all), 50, Point { y: 0.5 }, 0.05, edit dice)
+  fast.advance(0.02, sounding(:bun, 1.0), edit dice)
+  var slow = copy fast
+  for _ in 0..15 {
+    fast.advance(0.02, Shaking {}, edit dice)
+    for _ in 0..4 { slow.advance(0.005, Shaking {}, edit dice) }
+    for i, grain in fast.grains {
+      expect grain.place.distance_to(slow.grains[i].place) < 1e-9
+      expect grain.height().is_near(slow.grains[i].height(), 1e-9)
+    }
+  }
+}

@@ -87,6 +87,32 @@ test "in slow motion a jar pours as fast, and half a second's hold still starts 
   expect status(tab) == "Rolling: Tomato and 19 others"
 }
 
+test "a flip leaves the bow or the roll, the fingers, the pressure and the note as they are" {
+  set_time_limit(2m)
+  tab = open_bare_gong()
+  tab.type("Pressure", "45")
+  rest_three_fingers(tab)
+  if each(false, true) { tab.click("Roll the mallet") } else { tap(tab, 0.966, 0.259) }
+  wait(2s)
+  expect status(tab).ends_with("298 Hz. Press harder for sharper lines.")
+  before = how_it_is_played(tab)
+  for _ in 0..2 {
+    tab.press("t")
+    wait(1s)
+    expect how_it_is_played(tab) == before
+  }
+}
+
+fn how_it_is_played(tab: BrowserTab) -> List<Text?> {
+  starfish = "[data-tip='Starfish']"
+  [
+    status(tab),
+    tab.value("Pressure"),
+    tab.attribute(css(starfish), "style"),
+    tab.attribute(css("{starfish} .bar span"), "style"),
+  ]
+}
+
 fn saved_picture(tab: BrowserTab) -> List<u8> {
   count = tab.downloads().size
   tab.click("Save a picture")

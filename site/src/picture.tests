@@ -261,3 +261,51 @@ test "a grain in the middle of a hop is painted above its place" {
   depths = [before, middle, after].map(photo => depth_of_grains(photo, bare, green))
   expect depths[1] < (depths[0] + depths[2]) / 2.0 - 1.5
 }
+
+test "in slow motion a blow's ripples go through the same pictures, in four times as long" {
+  set_time_limit(2m)
+  tab = open_bare_gong()
+  tab.click("Mallet")
+  wait(100ms)
+  bare = blues_beside(tab, 0.4, -0.4)
+  tap(tab, 0.4, -0.4)
+  wait(100ms)
+  rippled = blues_beside(tab, 0.4, -0.4)
+  wait(600ms)
+  tab.press("t")
+  tap(tab, 0.4, -0.4)
+  wait(400ms)
+  expect blues_beside(tab, 0.4, -0.4) == rippled and rippled != bare
+  wait(2100ms)
+  expect blues_beside(tab, 0.4, -0.4) == bare
+}
+
+test "in slow motion the bow comes to its notch as promptly" {
+  tab = open_bare_gong()
+  tab.press("t")
+  tap(tab, 0.0, 1.022)
+  wait(500ms)
+  expect color(tab, 0.12, 1.022).b > 150
+}
+
+// As above, this follows one peppercorn's first hop. Slow motion is turned on while it's in the
+// air.
+test "in slow motion a grain carries on from where it is, and moves in every frame" {
+  set_time_limit(5m)
+  tab = open_bare_gong()
+  wait(100ms)
+  tab.click("Save a picture")
+  pour(tab, "Pepper", 1, 0.36, 0.0)
+  tab.click("Mallet")
+  tap(tab, -0.8, 0.0)
+  for frame in 0..5 {
+    if frame == 2 { tab.press("t") }
+    wait(50ms)
+    tab.click("Save a picture")
+  }
+
+  photos = tab.downloads().map(file => Photo(file))
+  depths = photos[1..].map(photo => depth_of_grains(photo, photos[0], 0x17))
+  rises = List.filled_by(4, i => depths[i] - depths[i + 1])
+  expect rises[1..].all(rise => rises[0] / 5.0 < rise < rises[0] / 3.0)
+}

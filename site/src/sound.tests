@@ -62,3 +62,33 @@ test "each note is as loud as its pattern, and fades with it"
   wait(1s)
   expect heard(0.2) == ["111"] and heard(0.26).is_empty()
 }
+
+test "in slow motion a note keeps its pitch, and takes four times as long to swell"
+    with test_tabs, Speaker = Listener {} {
+  tab = open_bare_gong()
+  for label in ["Sound", "Slow motion", "Rub the rim"] { tab.click(label) }
+
+  // At full speed it's half way to its 80% after a tenth of a second.
+  wait(300ms)
+  expect heard(0.4).is_empty()
+  wait(200ms)
+  expect heard(0.4) == ["564"]
+}
+
+test "a rub or a roll sounds the same notes in slow motion" with test_tabs, Speaker = Listener {} {
+  set_time_limit(2m)
+  button = each("Rub the rim", "Roll the mallet")
+  var chords = List<List<Text>>()
+  for is_slow in [false, true] {
+    tab = open_bare_gong()
+    tab.click("Sound")
+    if is_slow { tab.press("t") }
+    tap(tab, -0.31, 0.09)
+    tab.click(button)
+    wait(1s)
+    chords.push(heard(0.0))
+    tab.close()
+  }
+
+  expect chords[0] == chords[1] and not chords[0].is_empty()
+}
