@@ -82,6 +82,7 @@ pub live favorite = gong.favorite(@atlas, @notch, @hand.places())
 pub live is_muffled = rubbing.shares(@contacts).all(share => share < rubbing.full / 2)
 pub live is_ringing = @plate.loudest() is not none
 pub live needs_pressure = @pressure < least_pressure
+pub live is_firm = @pressure >= firm_pressure
 pub live needs_grains = @tally.on_gong < fewest_grains
 
 pub live setting = Setting {
@@ -195,7 +196,7 @@ pub fn toggle_roll(place: Point) {
 pub fn urge_on(pattern: Pattern) {
   claim if old @pressure < 80 or not old @is_rolling { identical(@urge, old @urge) }
 
-  if @pressure < firm_pressure or not is_solo(pattern) { return }
+  if not @is_firm or not is_solo(pattern) { return }
   @urge = F64(rubbing.full) / F64(rolling.shares(@contacts)[Int(pattern)])
 }
 

@@ -1,18 +1,13 @@
 // The figure that the guest has asked about, and how to draw it or earn its mark.
 import ./collection
 import ./dinner
+import ./nudges
 import ./patterns { Pattern }
 import ./point { Point }
 import ./recipes
 import ./rolling
 import ./rubbing
 import ./solos
-
-// A herd that isn't stuck draws any figure in the first of these times. Together, they leave five
-// of the promised twenty seconds for a last scattering.
-const time_to_draw = 6s
-const time_after_a_knock = 3s
-const most_knocks = 3
 
 pub table Side | title: Str {
   rub          | "Rub it"
@@ -192,19 +187,28 @@ action see_through(pattern: Pattern, way: Side) {
   restart if running
 
   @as_left = dinner.setting
-  for knocks in 0..=most_knocks {
-    await sleep(if knocks == 0 { time_to_draw } else { time_after_a_knock })
+  var waited = 0s, was_slowed = dinner.is_slow
+  loop {
+    // A light roll isn't promised the 20 seconds, so its usual nudges are slowed with the gong.
+    stretch = if dinner.is_slow and not dinner.is_firm { dinner.slowness } else { 1 }
+    await sleep(nudges.time_between_nudges * stretch)
+    waited += nudges.time_between_nudges
+
+    // A herd that has lost time to slow motion is still behind once that's turned off.
+    was_slowed = was_slowed or dinner.is_slow
+    nudge =
+      nudges.due(waited, pattern, dinner.has_heap, was_slowed and dinner.is_firm) else continue
 
     // The grains stand still in a hidden tab, so this waits with them.
     _ = await Window.next_frame()
     done = if way == :roll { collection.rolled } else { collection.drawn }
     if done.has(pattern) or @as_left != dinner.setting { return }
     dinner.urge_on(pattern)
-
-    // The bun can take six seconds to draw after a scattering, which is the only cure for a heap.
-    is_urgent = pattern == :bun and dinner.has_heap and knocks == most_knocks - 1
-    if knocks == most_knocks or is_urgent { return dinner.scatter_afresh() }
-    dinner.knock(Point {})
+    match nudge {
+      :urge => {}
+      :knock => dinner.knock(Point {})
+      :scatter => return dinner.scatter_afresh()
+    }
   }
 }
 

@@ -548,3 +548,92 @@ test "a faint solo isn't urged on below 80%, or once the guest has taken over" {
   wait(1s)
   expect bun_glows(tab, "0.5")
 }
+
+// Whether the book gets this entry with no knock, and no scattering to put spilled grains back.
+fn is_left_to_run(tab: BrowserTab, entry: Str, within: Duration) -> Bool {
+  var spilled = 0, is_disturbed = false
+  is_drawn = becomes_true(within, () => {
+    is_disturbed = is_disturbed or is_knocked(tab) or tally(tab)[1] < spilled
+    spilled = tally(tab)[1]
+    tab.count(entry) == 1
+  })
+
+  is_drawn and not is_disturbed
+}
+
+test "in slow motion the slowest figures are left to run, and are in the book within 20 seconds" {
+  set_time_limit(5m)
+  title = each("Hot cross bun", "Sliced pie", "Startled guest")
+  tab = open_bare_gong()
+  pour(tab, "Salt", 40, 0.0, 0.0)
+  tab.press("t")
+  set_up(tab, title)
+  wait(2900ms)
+  expect tab.count(css(".hint")) == 1
+  wait(200ms)
+  expect tab.count(css(".hint")) == 0 and tab.count("{title}, drawn") == 0
+  expect is_left_to_run(tab, "{title}, drawn", within: 16_900ms)
+}
+
+test "a figure isn't knocked for time that it lost to slow motion, however that's flipped" {
+  set_time_limit(3m)
+  tab = open_bare_gong()
+  pour(tab, "Salt", 40, 0.0, 0.0)
+  (starts_slow, flip_at) = each((false, 1s), (true, 5s))
+  if starts_slow { tab.press("t") }
+  set_up(tab, "Hot cross bun")
+  wait(flip_at)
+  tab.press("t")
+  expect is_left_to_run(tab, "Hot cross bun, drawn", within: 20s - flip_at)
+}
+
+test "in slow motion a herd that's stuck is scattered after 12 seconds, and has drawn it by 20" {
+  set_time_limit(3m)
+  tab = open_bare_gong()
+  pour(tab, "Salt", 36, 0.0, 0.0)
+  set_up(tab, "Hot cross bun")
+  wait(10s)
+  tab.type("Pressure", "45")
+  tab.click("Ravioli")
+  follow_by_hand(tab, :ravioli)
+  wait(4s)
+  tab.press("t")
+  tab.click("Set it up for me")
+  wait(11_900ms)
+  expect tab.count("Ravioli, drawn") == 0 and tally(tab)[1] > 0
+  expect becomes_true(400ms, () => tally(tab)[1] == 0)
+  expect becomes_true(7700ms, () => tab.count("Ravioli, drawn") == 1)
+}
+
+test "in slow motion a heap of salt has its mark within 20 seconds, under the slowest figures" {
+  set_time_limit(5m)
+  pattern = each(Pattern.bun, :pie, :guest)
+  tab = open_bare_gong()
+  tab.press("t")
+  start_rolling(tab, pattern.title)
+  tab.click("Clear away")
+  pour(tab, "Salt", 40, 0.3, 0.2)
+  follow_the_rings(tab, pattern)
+  expect advice(tab) == "That’s the one. Watch them run."
+  expect becomes_true(20s, () => has_mark(tab, pattern.title))
+}
+
+test "in slow motion a faint solo has its mark within 20 seconds" {
+  set_time_limit(3m)
+  tab = open_faint_solo("80", true)
+  tab.press("t")
+  expect is_left_to_run(tab, "Hot cross bun, drawn and rolled", within: 20s)
+}
+
+test "in slow motion a light roll's first knock comes after 24 seconds" {
+  set_time_limit(3m)
+  tab = open_bare_gong()
+  tab.set_frame_rate(2)
+  tab.press("t")
+  start_rolling(tab, "Hot cross bun")
+  tab.type("Pressure", "75")
+  follow_the_rings(tab, :bun)
+  wait(20s)
+  expect not becomes_true(3900ms, () => is_knocked(tab))
+  expect becomes_true(1s, () => is_knocked(tab))
+}
