@@ -68,7 +68,7 @@ view and gets 20 frames a second. A herd that runs from a coarse figure can stop
 new lines. So if the figure isn't in the book after 6, 9 or 12 seconds, the gong gets a knock in the
 middle, with the bow still on it. If it's still missing after 15, the grains are scattered afresh
 even though no jar has poured. Changing the bow, the pressure or the fingers calls this off, and so
-does pouring or clearing away.
+does pouring or clearing away. Slow motion has its own times, which are given below.
 
 "Roll it" is met once the roll drives its figure alone, not nearly choked, with the same pressure and
 grains. It places no finger. "Start the roll" lifts the fingers, rolls at a good place for the
@@ -96,8 +96,8 @@ themselves have no button there.
 Slow motion is off when the page opens, and isn't kept. It slows what happens on the gong to a quarter
 of its speed: the ringing, the hops, the rolling on the cloth, a blow's ripple and the mallet's
 drumming. Every frame is still a step, so it's as smooth, and hops are as long and as high. A grain
-waits a frame or two between hops at either speed, so a whole figure takes a little less than four
-times as long.
+waits a frame or two between hops at either speed, so a whole figure takes about three times as long,
+and nearer four on a faster screen.
 
 It doesn't slow the guest's hands, which include the bow's sawing, or the caption, the bars, hints
 and messages. The same bow or roll sounds the same patterns, at the same pitches, and figures and marks
@@ -198,6 +198,10 @@ Stet's experimental model of a page is right:
 - In each step the gong is given every finger, and the bow's notch and pressure exactly while it's
   rubbing. It's given the roll's place, and the pressure times any urging, exactly while the mallet
   rolls, which is never while the bow rubs. The grains are then shaken once, for the same time.
+- That time is a quarter of the frame's in slow motion, and otherwise all of it. The gong is given
+  the same bow or roll, fingers and pressure at either speed.
+- Flipping slow motion changes no grain, and leaves the ringing, the bow, the roll, the fingers and
+  the pressure as they are.
 - Starting a roll lifts the bow, and rubbing ends a roll.
 - A blow of the mallet lifts the bow, ends any roll, and strikes the gong once at the place that it's
   given. A jar that isn't empty pours one pinch, of the kind and at the place that it's given.
@@ -210,15 +214,25 @@ Stet's experimental model of a page is right:
 - "Start the roll" takes the same two steps, and lifts the fingers. Neither it nor "Show me a finger"
   rests one.
 
+**Seeing a figure through.** Given how long a figure has been missing, it's proved that the knocks and
+the scattering fall due at the times above at full speed. On slow motion's times, it's proved that no
+knock does. Nor does a scattering, with no heap, until the figure has had as long as it's been seen to
+need, and one is due while that much of the 20 seconds is left, except for the bun and the pie with no
+heap (`nudges.stet`). Those needs were measured and not proved: 16 seconds for the bun, 10 for the pie
+and 7 for the rest. That the page keeps the time, picks the right times and does what's due is only
+tested.
+
 The compiler checks that nothing else steps the gong or the grains, that only saving the book writes
 to the browser's storage, and that the page sends nothing (`app.stet`).
 
 Everything else is only tested. That includes turning a press or a key into a place, the length of a
 step, when a press becomes a roll and how far out it goes, when a hint is met, its rings, when a roll
-is urged on, and the 20 seconds for a figure that's set up or a mark whose hint is met. It includes
-where messages lie, and that the page shows the right tally, caption and picture. The tests read
-lopsided figures and heaps back from the canvas, so a mirror image fails them. They compare a saved
-picture with the canvas too, and check that each kind of grain is painted above its place in a hop.
+is urged on, and the 20 seconds for a figure that's set up or a mark whose hint is met, at either
+speed. It includes that slow motion sounds the same notes, and slows the ripples and the drumming but
+not the guest's hands. It also includes where messages lie, and that the page shows the right tally,
+caption and picture. The tests read lopsided figures and heaps back from the canvas, so a mirror image
+fails them. They compare a saved picture with the canvas too, and check that each kind of grain is
+painted above its place in a hop.
 The tests check which notes are sent to the speaker and how loudly, but nobody has listened to them.
 
 ## What's simplified
@@ -237,7 +251,7 @@ It's all in site/src.
 |-|-|
 | The gong's rules | `bessel`, `patterns`, `shape`, `rubbing`, `rolling`, `hands`, `gong`, `shaking` |
 | The grains' rules | `grain`, `herd`, `tools`, with `point` and `dice` |
-| The book's rules | `outline`, `recipes`, `solos`, `discovery` |
+| The book's rules | `outline`, `recipes`, `solos`, `discovery`, `nudges` |
 | State and input | `dinner`, `gestures`, `keys`, `collection`, `hint`, `sound`, `speaker` |
 | Views | `app`, `stage`, `controls`, `book`, `options`, `help`, `words` |
 | Painting | `picture`, `framing` and paint/ |
