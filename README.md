@@ -120,22 +120,25 @@ motion makes the waits for them four times as long.
 
 ## The rules
 
+A step is one frame's move of the gong and the grains. The proofs stop short of the screen: that the
+page shows the right tally, caption and picture is only tested.
+
 **Rubbing favors the patterns that move most at that spot and least under the resting fingers.**
 Given how much each pattern moves at the bow and under the fingers, these are proved
 (`rubbing.stet`):
 
 - A pattern that moves no less at the bow than another, and no more under the fingers, is driven at
   least as hard. If it's better on either count, the other gets no more than 6% of full drive.
-- Otherwise the fingers count double. The pattern that then comes out best is driven hardest, unless
-  it's choked too, and any that trails it gets no more than 6%.
+- A pattern's favor is its motion at the bow, less twice its motion under the fingers. The most
+  favored is driven hardest, if its favor is above zero, and any with less gets no more than 6%.
 - A pattern gets nothing if it's still at the bow, or moves half as much under the fingers as there.
-- While the fingers leave any pattern a clear margin, some pattern is driven in full.
+- While any pattern has a favor of 0.2 or more, some pattern is driven in full.
 - A pattern counts as killed, which the book shows by a cross, only if the bow moves it and the
   fingers leave it nothing.
 
 It's also proved that each pattern is measured at the bow's notch and under every finger, that each
-step of a rub shares out the drive by those measures, that the favorite is one that comes out best,
-and that a later pattern in the book has a higher rate of fading than an earlier one (`gong.stet`).
+step of a rub works out the drive from those measures, that the pattern picked for the caption is a
+most favored one, and that a later pattern in the book has a higher rate of fading (`gong.stet`).
 
 Where each notch is, how much a pattern moves at one place, and rounding that to millionths are only
 tested. So is the ringing itself: that it follows the drive, fades with the high notes first, and is
@@ -184,13 +187,19 @@ are only tested.
 **The fingers.** It's proved that at most five rest on the gong, all of them on the metal, and that
 resting, sliding or lifting one does just that, and leaves the others alone (`hands.stet`).
 
-**The book.** It's proved that a figure or a mark is added only once it's judged to be drawn, which it
-never is while over a quarter of the grains on the gong are off its lines, and that adding figures or
-marks to a saved list drops none (`discovery.stet`, `collection.stet`). It's proved too that the step
-that adds them is asked for a mark only during a roll that favors that figure by at least 0.1, and no
-other at all. The exact shares that a figure needs, that its lines have to be covered, and that the
-step then adds just what was asked for are only tested. So are that a drawn figure or an earned mark
-does go in the book, and the book's outlasting a crash, a failed save and another tab's save.
+**The book.** These are proved (`discovery.stet`, `collection.stet`):
+
+- The page asks to add a figure or a mark only once it has judged that figure to be drawn.
+- No figure is judged to be drawn while over a quarter of the grains on the gong are off its lines.
+- The page asks for a mark only during a roll that favors that figure by at least 0.1, and no other
+  at all.
+- Adding figures or marks to a saved list drops none.
+
+That doesn't prove that the grains look like the figure, since they could all be on just a few of its
+lines. That most of the lines need grains is only tested, and stray grains can fool that check (see
+REVIEWS.md). It's also only tested that the book gets just what was asked for, that every figure
+that's drawn and mark that's earned goes in, and that the book outlasts a crash, a failed save and
+another tab's save.
 
 **The page hands those rules the right things.** These are proved (`dinner.stet`), assuming that
 Stet's experimental model of a page is right:
@@ -198,42 +207,52 @@ Stet's experimental model of a page is right:
 - In each step the gong is given every finger, and the bow's notch and pressure exactly while it's
   rubbing. It's given the roll's place, and the pressure times any urging, exactly while the mallet
   rolls, which is never while the bow rubs. The grains are then shaken once, for the same time.
-- That time is a quarter of the frame's in slow motion, and otherwise all of it. The gong is given
-  the same bow or roll, fingers and pressure at either speed.
+- That time is a quarter of what the frame counts for in slow motion, and otherwise all of it. The
+  gong is given the same bow or roll, fingers and pressure at either speed. That a frame counts for
+  its real length, up to a twentieth of a second, is only tested.
 - Flipping slow motion changes no grain, and leaves the ringing, the bow, the roll, the fingers and
   the pressure as they are.
 - Starting a roll lifts the bow, and rubbing ends a roll.
 - A blow of the mallet lifts the bow, ends any roll, and strikes the gong once at the place that it's
   given. A jar that isn't empty pours one pinch, of the kind and at the place that it's given.
 - Clearing away leaves no grains, and leaves the bow, the roll and the fingers alone.
-- "Set it up for me" takes these two steps, once each (`hint.stet`). One raises a pressure below 80%
-  to 80%, and leaves a higher one. The other tops the grains up exactly when fewer than 2,000 are on
-  the gong, scatters them exactly then or if a pour has been noted, and otherwise leaves them as they
-  are. Each pour is noted, and scattering afresh clears the note. That nothing else touches the note
-  is only tested.
-- "Start the roll" takes the same two steps, and lifts the fingers. Neither it nor "Show me a finger"
-  rests one.
+- "Set it up for me" and "Start the roll" each see to the pressure once, and the grains once
+  (`hint.stet`). "Start the roll" also lifts the fingers. Neither it nor "Show me a finger" rests one.
+- Seeing to the pressure raises one that's below 80% to 80%, and leaves a higher one.
+- Seeing to the grains tops them up and scatters them if fewer than 2,000 are on the gong. Otherwise
+  it pours nothing, and scatters exactly if the page has noted a pour. Each pour is noted, and
+  scattering afresh clears the note.
 
-**Seeing a figure through.** Given how long a figure has been missing, it's proved that the knocks and
-the scattering fall due at the times above at full speed. On slow motion's times, it's proved that no
-knock does. Nor does a scattering, with no heap, until the figure has had as long as it's been seen to
-need, and one is due while that much of the 20 seconds is left, except for the bun and the pie with no
-heap (`nudges.stet`). Those needs were measured and not proved: 16 seconds for the bun, 10 for the pie
-and 7 for the rest. That the page keeps the time, picks the right times and does what's due is only
-tested.
+It's only tested that nothing else touches that note, that those two buttons don't then undo their
+own work, and that every figure has a hint whose bow, roll and rings bring it out.
 
-The compiler checks that nothing else steps the gong or the grains, that only saving the book writes
-to the browser's storage, and that the page sends nothing (`app.stet`).
+**A hint's 20 seconds are tested, and not proved.** What's proved is the timetable of knocks and
+scatterings, given how long the figure has been missing and whether a jar has poured (`nudges.stet`):
 
-Everything else is only tested. That includes turning a press or a key into a place, the length of a
-step, when a press becomes a roll and how far out it goes, when a hint is met, its rings, when a roll
-is urged on, and the 20 seconds for a figure that's set up or a mark whose hint is met, at either
-speed. It includes that slow motion sounds the same notes, and slows the ripples and the drumming but
-not the guest's hands. It also includes where messages lie, and that the page shows the right tally,
-caption and picture. The tests read lopsided figures and heaps back from the canvas, so a mirror image
-fails them. They compare a saved picture with the canvas too, and check that each kind of grain is
-painted above its place in a hop.
-The tests check which notes are sent to the speaker and how loudly, but nobody has listened to them.
+- At full speed, knocks are due from 6 seconds, and the scattering at 15, or at 12 for the bun after
+  a pour.
+- On slow motion's timetable, which is for 80% or more, no knock is ever due. With no pour, no
+  scattering is due until the figure has had the time that it needs.
+- That timetable's scattering is due early enough to leave the figure that time within the 20
+  seconds, except for the bun and the pie with no pour.
+
+The time that a figure needs in slow motion was measured: 16 seconds for the bun, 10 for the pie and 7
+for the rest. It's only tested that the page keeps the time, notices slow motion, does what's due, and
+calls it off when the guest takes over. REVIEWS.md has cases where it doesn't.
+
+The compiler checks that the gong and the grains are stepped in just one place, that only saving the
+book writes to the browser's storage, and that the page sends nothing (`app.stet`).
+
+Everything else is only tested. That includes:
+
+- Turning a press or a key into a place, when a press becomes a roll, and how far out a roll goes.
+- When a hint is met, and when and how hard a roll is urged on.
+- That slow motion sounds the same notes, and slows the ripples and the drumming but not the guest's
+  hands.
+- Where messages lie, and what's painted. The tests read lopsided figures and heaps back from the
+  canvas, so a mirror image fails them. They compare a saved picture with the canvas too, and check
+  that each kind of grain is painted above its place in a hop.
+- Which notes are sent to the speaker, and how loudly. Nobody has listened to them.
 
 ## What's simplified
 
