@@ -75,3 +75,68 @@ README.md allows each of these, but a guest could mind.
 - **A slow device misses the 20 seconds.** At 10 frames a second, the bun that's set up on a quiet page
   is knocked three times and scattered while it's still running, and takes 20.8 seconds. In slow motion
   it takes 21.6. Should the waits allow for frames that are lost?
+
+## 2027-01-09, a second look (1370646)
+
+The review above played the page from tests, and mostly tried the hints' timing. So I played the
+released site in Chromium in real time, and tried what a browser can do to it. These were fine:
+
+- The book: going back to a cached page or waking a frozen tab after another tab had saved, earning a
+  figure after the site's data was cleared, restarting the browser, and blocked storage.
+- The sound, measured at the output: two rubs had their captions' pitches, and slow motion didn't
+  shift the one that I tried. 25 quick blows didn't clip, and it was silent when hidden or turned off.
+- All twenty marks in turn, in slow motion at 100%, from 2,720 poppy seeds. The slowest took 9 seconds.
+- Turning a phone during a held roll, Caps Lock, Enter held on an empty jar, and a two-minute roll.
+  The tally always added up.
+- With a hint open, every button could be scrolled to on 17 screens, from 320×256 to 2560×1300.
+
+### Bugs, worst first
+
+Places and "a quiet page" are as above, and the numbers go on from there.
+
+**5. A heap and an even sprinkling earn figures and marks, with nothing drawn.**
+
+- Input: on a quiet page, clear away, hold the salt over the middle for a second (1,200 grains), and
+  scatter afresh. Hold the poppy seeds over the middle for 4 seconds (6,400). Rub at 3 o'clock.
+- Right answer: the book stays empty until the grains draw a cross. They're one round heap, with salt
+  spread evenly over the rest of the gong.
+- What it did: "Hot cross bun is in your book." after 0.3 seconds, with no line to be seen. It did so
+  in all four tries, which were at 80% at both speeds, and at 5%.
+- At 5%, where the grains lie still, a roll at (-0.12, -0.8) with a finger at (-0.52, -0.4) earned the
+  bun's mark. With the bow and the finger placed by hand where their hints put them, the same grains
+  then passed for Sliced pie, Pretzel, Lemon slice, Waffle, Apple core and Squash blossom. That made
+  "7 of 20 drawn, 1 rolled", and the book has no way to take them out.
+- It's akin to bug 1, but needs no timing, no light pressure and no earlier figure.
+
+**6. The gong vanishes when the browser's graphics restart, and doesn't come back.**
+
+- Input: open the page in a Chromium that draws its canvases on the GPU, and restart the GPU's process,
+  as a driver's crash would. I used a software GPU (`--enable-gpu --use-gl=angle --use-angle=swiftshader
+  --enable-unsafe-swiftshader --ignore-gpu-blocklist --enable-gpu-rasterization`), and DevTools'
+  `Browser.crashGpuProcess`. I had no real GPU to try.
+- Right answer: the gong is painted again once the browser restores the canvas, as the grains are.
+- What it did: in both tries the grains and the bow came back on bare cloth, with no brass, rim or
+  notches. The gong was still missing after a minute, after clearing away and scattering, and from a
+  saved picture. Resizing the window brought it back.
+
+**7. A figure's tooltip covers "Roll it", and takes its press.** This one is small.
+
+- Input: at 1366×650, choose Sunflower, and move the mouse away. Rest it on Sunflower again for a
+  second, move it straight down to the middle of "Roll it", and click.
+- Right answer: the hint turns to "Roll it". The roll's ticket asks that every button of a rolling
+  hint can be read and pressed at this size.
+- What it did: the tooltip "Sunflower" stayed over the tab, and the hint stayed on "Rub it". Going to
+  the tab straight after choosing the figure works.
+
+### For the owner to decide
+
+README.md allows each of these, but a guest could mind.
+
+- **Pressing harder can make the roll softer, and cost the mark.** On a quiet page, clear away, pour
+  2,400 of salt in the middle, start the bun's roll, and show its ring. Rest fingers at (0.5, 0.404)
+  and in the ring, and turn on slow motion. Left alone, it has the mark in 14 seconds. But raise the
+  pressure to 100% at 5 seconds, and the urging ends: the bun's level falls from 0.8 to 0.5, there's
+  no mark 90 seconds later, and nothing says why. Should more pressure keep the urging?
+- **The keyboard's focus goes behind an open hint.** At 1366×650, choose the bun with Enter, and tab on
+  through the book. The last four figures stay mostly or wholly under the hint, and their tooltips lie
+  over its words. Should the page scroll them clear?
