@@ -1,5 +1,7 @@
 import test_tabs { BrowserTab, TabStorageArea, becomes_true, css, wait }
-import ./driving { open_bare_gong, open_gong, progress, tap }
+import ./driving {
+  make_sprinkled_heap, open_bare_gong, open_gong, open_quiet_gong, progress, status, tap,
+}
 import ./point { Point }
 
 with test_tabs
@@ -202,4 +204,31 @@ test "a finger on the pie's own still line doesn't cross it out, though the bow 
   tap(tab, 0.7, 0.003)
   expect tab.count(css(".killed[data-tip='Hot cross bun']")) == 1
   expect tab.count(css(".killed[data-tip='Sliced pie']")) == 0
+}
+
+test "a heap in an even sprinkling isn't the bun" {
+  set_time_limit(3m)
+  (percent, is_slow, time) = each(("5", false, 20s), ("80", false, 500ms), ("80", true, 500ms))
+  tab = open_bare_gong()
+  make_sprinkled_heap(tab)
+  tab.type("Pressure", percent)
+  if is_slow { tab.press("t") }
+  tap(tab, 1.0, 0.0)
+  wait(time)
+  expect status(tab).contains("Hot cross bun") and progress(tab) == "0 of 20 drawn, 0 rolled"
+}
+
+test "the bun's cross, with the strays that haven't reached it yet, isn't the waffle" {
+  set_time_limit(5m)
+  tab = open_quiet_gong()
+  tab.type("Pressure", "100")
+  tap(tab, 1.0, 0.0)
+  wait(each(5200ms, 5500ms, 5800ms, 6200ms))
+  tab.type("Pressure", "5")
+  wait(1s)
+  tap(tab, -0.52, 0.08)
+  tap(tab, 0.259, -0.966)
+  expect status(tab).starts_with("Rubbing at half past 12 with 1 finger down: Waffle")
+  wait(5s)
+  expect progress(tab) == "1 of 20 drawn, 0 rolled" and tab.count("Hot cross bun, drawn") == 1
 }

@@ -1,7 +1,8 @@
 // Earning marks, and keeping them.
 import test_tabs { BrowserTab, becomes_true, css, wait }
 import ./driving {
-  has_mark, open_bare_gong, open_gong, progress, rest_three_fingers, status, tap, three_fingers,
+  has_mark, make_sprinkled_heap, open_bare_gong, open_gong, progress, rest_three_fingers, status,
+  tap, three_fingers,
 }
 
 with test_tabs
@@ -150,4 +151,18 @@ test "marks that can't be read are left alone while there's none to add" {
   tab.store(:unsent, "marks", `{"rolled":7`)
   expect becomes_true(4s, () => progress(tab) == "1 of 20 drawn, 0 rolled")
   expect tab.stored(:unsent, "marks") == `{"rolled":7`
+}
+
+test "a heap in an even sprinkling earns no mark" {
+  set_time_limit(3m)
+  tab = open_bare_gong()
+  for label in ["Hot cross bun", "Roll it", "Start the roll", "Put away"] { tab.click(label) }
+  tab.type("Pressure", "5")
+  tab.click("Clear away")
+  make_sprinkled_heap(tab)
+  tab.click("Finger")
+  tap(tab, -0.52, -0.4)
+  expect status(tab).contains("Hot cross bun alone")
+  wait(20s)
+  expect progress(tab) == "0 of 20 drawn, 0 rolled"
 }

@@ -81,3 +81,11 @@ pub fn shows_mallet(tab: BrowserTab, x: F64, y: F64) -> Bool {
   pixel = color(tab, x, y)
   pixel.r > 120 and pixel.r > 2 * pixel.g and pixel.a == 255
 }
+
+// On a bare gong, this leaves 6,400 poppy seeds in the middle of 1,200 grains of scattered salt.
+pub fn make_sprinkled_heap(tab: BrowserTab) {
+  pour(tab, "Salt", 20, 0.0, 0.0)
+  tab.click("Scatter afresh")
+  pour(tab, "Poppy", 80, 0.0, 0.0)
+  expect tally(tab) == [7600, 0, 7600]
+}

@@ -1,7 +1,7 @@
 import test_tabs { BrowserTab, becomes_true, css, wait }
 import ./driving {
-  color, has_mark, open_bare_gong, open_gong, point, pour, rest_three_fingers, shows_mallet, status,
-  tally, tap,
+  color, has_mark, make_sprinkled_heap, open_bare_gong, open_gong, point, pour, rest_three_fingers,
+  shows_mallet, status, tally, tap,
 }
 import ./shape { Atlas }
 import ./hands
@@ -168,6 +168,15 @@ test "setting a figure up scatters a heap, and the herd then runs from that figu
   set_up(tab, "Waffle")
   expect tally(tab)[1] >= spilled > 0 and tally(tab)[2] == 4000
   expect reaches_the_book(tab, "Waffle")
+}
+
+test "the bun that's set up on a heap in an even sprinkling is in the book within 20 seconds" {
+  set_time_limit(3m)
+  tab = open_bare_gong()
+  make_sprinkled_heap(tab)
+  if each(false, true) { tab.press("t") }
+  set_up(tab, "Hot cross bun")
+  expect reaches_the_book(tab, "Hot cross bun")
 }
 
 test "a hint needs 2,000 grains on the gong, and spilled ones don't count" {
