@@ -41,6 +41,57 @@ test "a bare gong, an even scattering and one heap in the middle draw nothing" {
   for herd in [Herd(), scattered, heaped] { expect drawn_figures(herd, atlas).is_empty() }
 }
 
+// The fewest of these leave most of the gong bare, and the most leave none of it.
+const sprinklings: List<Size> = [0, 50, 100, 200, 400, 800, 1500, 2200]
+
+test "no heap draws a figure, wherever it is on the lines and however thick the sprinkling" {
+  set_time_limit(3m)
+  var dice = Dice(7)
+  for pattern in Pattern.all {
+    shape = Shape(pattern)
+    lines = still_lines(shape)
+    for sprinkled in sprinklings {
+      for spread in [0.01, 0.06, 0.15] {
+        anywhere = dice.between(0.0, F64(lines.size)).to_int_clamped(0, lines.size - 1)
+        for middle in [Point {}, lines[anywhere].from] {
+          var herd = Herd()
+          herd.scatter(:salt, sprinkled, edit dice)
+          herd.pour(:poppy, 9000, middle, spread, edit dice)
+          expect not is_drawn(herd.grains, shape, lines)
+        }
+      }
+    }
+  }
+}
+
+test "no figure passes for another, as it forms or with strays sprinkled round it" {
+  set_time_limit(3m)
+  atlas = Atlas()
+  outlines = Pattern.all.map(pattern => still_lines(atlas.shape(pattern)))
+  var dice = Dice(7)
+  for pattern in Pattern.all {
+    recipe = recipes.find(atlas, pattern) else panic("there's no recipe for {pattern.title}")
+    var plate = Gong(atlas), herd = Herd()
+    herd.scatter(:poppy, 6000, edit dice)
+    for _ in 0..6 {
+      for _ in 0..20 {
+        plate.ring(0.05, Drive.rub(recipe.notch, 1.0), recipe.fingers)
+        herd.advance(0.05, plate.shaking(), edit dice)
+      }
+
+      for sprinkled in sprinklings {
+        var strewn = copy herd
+        strewn.scatter(:salt, sprinkled, edit dice)
+        for i, other in Pattern.all {
+          expect other == pattern or not is_drawn(strewn.grains, atlas.shape(other), outlines[i])
+        }
+      }
+    }
+
+    expect drawn_figures(herd, atlas) == [pattern]
+  }
+}
+
 test "nine figures come from the bow alone, as the help says" {
   atlas = Atlas()
   favorites = List.filled_by(24, steps => gong.favorite(atlas, hands.notch_at(steps), []))
