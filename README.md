@@ -25,9 +25,18 @@ Chromium.
 - **Turn on "Slow motion",** or press T, to watch the stampede at a quarter of its speed.
 - Sound is off until you turn it on. "How it works" lists the keys, which can do all of this too.
 
-A figure goes in the book once most of the grains are on its lines, and most of its lines have
-grains. The book is kept in the browser, and nothing else is. If a save fails, the page says so, and
-tries again for as long as it's open.
+A figure goes in the book once four in five of the grains on the gong are on its lines, and they stand
+out along 70% of those lines. That's judged in square patches, a twelfth of a radius across. A patch
+stands out if it has over five times as many grains on the lines as the average patch has off them.
+So a heap or another figure isn't enough, even with strays sprinkled evenly round it.
+
+That rule won't always agree with the eye. With 90 strays or fewer, one grain is enough for a patch,
+so a faint, dotted figure counts, even with a heap on it. So does one that lacks nearly a third of its
+lines. And a figure that's plain to see has to wait while there are too many strays, even if they all
+lie in one place.
+
+The book is kept in the browser, and nothing else is. If a save fails, the page says so, and tries
+again for as long as it's open.
 
 "Scatter afresh" sprinkles every grain over the gong again, spilled ones too, or pours a new helping
 if there are none. "Clear away" refills the jars, and starts the count from zero. Neither can be
@@ -196,10 +205,10 @@ resting, sliding or lifting one does just that, and leaves the others alone (`ha
 - Adding figures or marks to a saved list drops none.
 
 That doesn't prove that the grains look like the figure, since they could all be on just a few of its
-lines. That most of the lines need grains is only tested, and stray grains can fool that check (see
-REVIEWS.md). It's also only tested that the book gets just what was asked for, that every figure
-that's drawn and mark that's earned goes in, and that the book outlasts a crash, a failed save and
-another tab's save.
+lines. That they have to stand out along most of the lines is only tested, for every figure, against
+heaps, other figures and even sprinklings. It's also only tested that the book gets just what was
+asked for, that every figure that's drawn and mark that's earned goes in, and that the book outlasts
+a crash, a failed save and another tab's save.
 
 **The page hands those rules the right things.** These are proved (`dinner.stet`), assuming that
 Stet's experimental model of a page is right:

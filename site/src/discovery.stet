@@ -1,4 +1,5 @@
 // Judges whether the grains have drawn a figure well enough for it to go in the book.
+import math { pi }
 import ./grain { Grain }
 import ./outline { Stroke }
 import ./point { Point }
@@ -10,11 +11,16 @@ const stillness = 0.25
 // This share of the grains on the gong have to be on the lines.
 const least_settled = 0.8
 
-// This share of the lines have to have grains on them, so that one heap on a line isn't a figure.
+// The grains have to stand out along this share of the lines, so that a heap isn't a figure.
 const least_covered = 0.7
 
 // Cover is judged by square patches, this many to a radius.
 const patches_per_radius = 12.0
+const patches_on_gong = pi * patches_per_radius * patches_per_radius
+
+// A patch stands out if it has over this many times as many grains on the lines as the average
+// patch has off them. With much less, the chance clumps of a thin sprinkling would pass.
+const least_contrast = 5.0
 
 spec fn is_on_gong(grain: Grain) -> Bool { grain.place.is_on_gong() }
 
@@ -28,17 +34,21 @@ pub fn is_drawn(grains: [Grain], shape: Shape, lines: [Stroke]) -> Bool {
     4 * grains.count(grain => is_settled(grain, shape)) >= 3 * grains.count(is_on_gong)
   }
 
-  var on_gong = 0, settled = 0, patches = Set<Int>()
+  var on_gong = 0, settled = 0, patches = Map<Int, Int>()
   for grain in grains {
     if grain.stage == :spilled { continue }
     on_gong += 1
     if shape.rise_at(grain.place).abs() < stillness {
       settled += 1
-      patches.add(patch_of(grain.place))
+      patches.get_or_insert(patch_of(grain.place), 0) += 1
     }
   }
 
-  covered = lines.count(stroke => patches.has(patch_of(stroke.from)))
+  strays_per_patch = F64(on_gong - settled) / patches_on_gong
+  covered = lines.count(stroke => {
+    F64(patches.get(patch_of(stroke.from)) else 0) > least_contrast * strays_per_patch
+  })
+
   F64(settled) >= least_settled * F64(on_gong) and F64(covered) >= least_covered * F64(lines.size)
 }
 

@@ -125,6 +125,17 @@ test "a figure needs grains on most of its lines" {
   expect not draws_the_bun(on_the_bun(60))
 }
 
+// The gong has 452 patches, so each 90 strays call for one more grain in a patch. The heap is there
+// to keep four grains in five on the lines.
+test "a line has to be five times as thick as the strays, and a few strays don't count against it" {
+  (thickness, too_many) = each((1, 91), (3, 272), (10, 905))
+  ends = still_lines(Shape(:bun)).map(stroke => stroke.from)
+  one_to_a_patch = Map.of(ends, end => (patch_of(end), end)).values()
+  figure = one_to_a_patch.flat_map(end => List.filled(thickness, end)) + List.filled(4000, Point {})
+  expect draws_the_bun(figure + List.filled(too_many - 1, Point { y: 0.7 }))
+  expect not draws_the_bun(figure + List.filled(too_many, Point { y: 0.7 }))
+}
+
 test "a recipe asks for a finger only if the bow alone won't do, and keeps it off the rim" {
   set_time_limit(2m)
   atlas = Atlas()
