@@ -42,6 +42,8 @@ again for as long as it's open.
 if there are none. "Clear away" refills the jars, and starts the count from zero. Neither can be
 undone, and a reload doesn't bring back the grains. That's by design.
 
+If the browser's graphics restart, everything is painted again as soon as the canvases are back.
+
 ### Rolling
 
 A roll follows the pointer that started it, to at most 0.9 radii from the middle, and goes on once
@@ -261,6 +263,8 @@ Everything else is only tested. That includes:
 - Where messages lie, and what's painted. The tests read lopsided figures and heaps back from the
   canvas, so a mirror image fails them. They compare a saved picture with the canvas too, and check
   that each kind of grain is painted above its place in a hop.
+- That it's all painted again after the browser wipes a canvas. The scripts in test/ wipe each one,
+  and crash Chromium's GPU process. That's a software GPU, and no real one has been tried.
 - Which notes are sent to the speaker, and how loudly. Nobody has listened to them.
 
 ## What's simplified
@@ -273,7 +277,7 @@ the edge throws most of them back.
 
 ## The code
 
-It's all in site/src.
+The page is all in site/src.
 
 | Part | Files |
 |-|-|

@@ -59,7 +59,7 @@ pub view Stage() {
 fn animate(canvas: HTMLCanvasElement) {
   pen = canvas.get_context("2d") else return
   var easel = Easel {
-    backdrop: brass.picture(1),
+    backdrop: brass.new_sheet(),
     glow_sheet: glow.new_sheet(),
     pose: bow.Pose { bearing: hands.bearing_of(dinner.notch) },
   }
@@ -73,16 +73,16 @@ fn animate(canvas: HTMLCanvasElement) {
 
     // The bow is in the guest's hand, so it isn't slowed.
     easel.pose.follow(hands.bearing_of(dinner.notch), dinner.is_rubbing, seconds)
-    fit(canvas, edit easel)
+    fit(canvas, easel)
     picture.paint(pen, easel)
   }
 }
 
 // Gives the canvas a pixel for each of the screen's.
-fn fit(canvas: HTMLCanvasElement, edit easel: Easel) {
+fn fit(canvas: HTMLCanvasElement, easel: Easel) {
   side = (F64(canvas.client_width) * window.device_pixel_ratio).to_int_clamped(1, most_pixels)
   if side == easel.backdrop.width { return }
   canvas.width = side
   canvas.height = side
-  easel.backdrop = brass.picture(side)
+  brass.paint(easel.backdrop, side)
 }

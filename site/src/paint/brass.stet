@@ -1,4 +1,4 @@
-// The gong itself, which never changes, and so is painted once for each size of canvas.
+// The gong itself, which never changes, and so is kept on a sheet of its own.
 import browser
 import math { tau }
 import ../dice { Dice }
@@ -11,9 +11,17 @@ type Pen = OffscreenCanvasRenderingContext2D
 // The metal is painted a little wider than the rules have it, so that no grain overhangs the edge.
 const edge = 1.012
 
-pub fn picture(side: Int) -> OffscreenCanvas {
-  canvas = OffscreenCanvas(side, side)
-  pen = canvas.get_context("2d") else panic("a new canvas has a 2D context")
+// When the browser's graphics restart, the sheet comes back blank.
+pub fn new_sheet() -> OffscreenCanvas {
+  sheet = OffscreenCanvas(1, 1)
+  sheet.on_contextrestored(_ => paint(sheet, sheet.width))
+  sheet
+}
+
+pub fn paint(sheet: OffscreenCanvas, side: Int) {
+  sheet.width = side
+  sheet.height = side
+  pen = sheet.get_context("2d") else panic("a sheet has a 2D context")
   scale = framing.scale(side)
   pen.set_transform(scale, 0, 0, scale, F64(side) / 2.0, F64(side) / 2.0)
 
@@ -24,7 +32,6 @@ pub fn picture(side: Int) -> OffscreenCanvas {
   paint_lathe_marks(pen, edit dice)
   paint_rim(pen)
   paint_notches(pen)
-  canvas
 }
 
 fn circle(pen: Pen, middle: Point, radius: F64) {
