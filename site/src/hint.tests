@@ -1,7 +1,7 @@
 import test_tabs { BrowserTab, becomes_true, css, wait }
 import ./driving {
-  color, has_mark, make_sprinkled_heap, open_bare_gong, open_gong, point, pour, rest_three_fingers,
-  shows_mallet, status, tally, tap,
+  color, has_mark, make_sprinkled_heap, open_bare_gong, open_gong, open_quiet_gong, point, pour,
+  rest_three_fingers, shows_mallet, status, tally, tap,
 }
 import ./shape { Atlas }
 import ./hands
@@ -499,13 +499,21 @@ test "a roll is knocked neither before its hint is met, nor once it has its mark
   expect not becomes_true(7s, () => is_knocked(tab)) and has_mark(tab, "Star anise")
 }
 
-test "a hint that's met by hand sees its mark through from a heap" {
-  set_time_limit(3m)
+// The hint has just been met, and only a scattering can get this heap its mark.
+fn open_starfish_heap(percent: Str, is_slow: Bool) -> BrowserTab {
   tab = open_bare_gong()
   pour(tab, "Poppy", 30, 0.3, 0.2)
+  tab.type("Pressure", percent)
+  if is_slow { tab.press("t") }
   tab.click("Roll the mallet")
   tab.click("Starfish")
   rest_three_fingers(tab)
+  tab
+}
+
+test "a hint that's met by hand sees its mark through from a heap" {
+  set_time_limit(3m)
+  tab = open_starfish_heap("80", false)
   expect not becomes_true(15s, () => has_mark(tab, "Starfish"))
   expect becomes_true(5s, () => has_mark(tab, "Starfish"))
 }
@@ -645,4 +653,36 @@ test "in slow motion a light roll's first knock comes after 24 seconds" {
   wait(20s)
   expect not becomes_true(3900ms, () => is_knocked(tab))
   expect becomes_true(1s, () => is_knocked(tab))
+}
+
+// Whether the gong goes this long with no knock, and no scattering to put spilled grains back.
+fn is_undisturbed(tab: BrowserTab, time: Duration) -> Bool {
+  var spilled = 0
+  not becomes_true(time, () => {
+    before = replace(edit spilled, tally(tab)[1])
+    is_knocked(tab) or spilled < before
+  })
+}
+
+test "a roll that's stopped and started again gets no knock and no scattering" {
+  set_time_limit(3m)
+  tab = open_starfish_heap("80", true)
+  wait(3500ms)
+  tab.click("Stop the roll")
+  wait(2s)
+  tab.click("Roll the mallet")
+  expect is_undisturbed(tab, 24_500ms) and not has_mark(tab, "Starfish")
+}
+
+test "the bun gets no knock after its bow is lifted and put back, or its grains are replaced" {
+  set_time_limit(3m)
+  (change, at, put_back) =
+    each(("Lift the bow", 1s, "Rub the rim"), ("Clear away", 2s, "Scatter afresh"))
+  tab = open_quiet_gong()
+  set_up(tab, "Hot cross bun")
+  wait(at)
+  tab.click(change)
+  wait(5s - at)
+  tab.click(put_back)
+  expect is_undisturbed(tab, 15s)
 }
