@@ -93,6 +93,9 @@ tested claim if @is_roll_in_place and @next_ring is none {
   if is_one_in_each_ring { @is_sounding }
 }
 
+// No help outlasts a change by the guest, whatever it is and however soon it's put back.
+tested claim if see_through.running { @as_left == dinner.setting }
+
 // Asking about the same figure again puts the hint away.
 pub fn toggle(pattern: Pattern) {
   if @wanted == pattern { return put_away() }

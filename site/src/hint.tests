@@ -686,3 +686,51 @@ test "the bun gets no knock after its bow is lifted and put back, or its grains 
   tab.click(put_back)
   expect is_undisturbed(tab, 15s)
 }
+
+type Whim = key(Text) | pressure | finger | grains
+
+// Takes over, and at once leaves the gong as it was.
+fn indulge(tab: BrowserTab, whim: Whim) {
+  match whim {
+    :key(keys) => for key in keys.words() { tab.press(key) }
+    :pressure => for percent in ["75", "80"] { tab.type("Pressure", percent) }
+    :finger => for _ in 0..2 { tap(tab, 0.4, -0.4) }
+    :grains => for label in ["Clear away", "Scatter afresh"] { tab.click(label) }
+  }
+}
+
+test "a change that lasts no time at all calls off a figure's help, until it's set up again" {
+  set_time_limit(5m)
+  tab = open_stuck_gong()
+  wait(4s)
+  before = (status(tab), tally(tab)[2])
+  indulge(tab, each(Whim.key("b b"), :key("] ["), :key("r b"), :pressure, :finger, :grains))
+  expect (status(tab), tally(tab)[2]) == before and is_undisturbed(tab, 13s)
+  for label in ["Lift the bow", "Hot cross bun", "Set it up for me"] { tab.click(label) }
+  expect is_undisturbed(tab, 5900ms) and becomes_true(1s, () => is_knocked(tab))
+}
+
+test "a change that lasts no time at all calls off a mark's help, unless its hint is still open" {
+  set_time_limit(5m)
+  tab = open_stuck_roll()
+  is_open = each(false, true)
+  wait(if is_open { 2s } else { 4s })
+  before = (status(tab), tally(tab)[2])
+  match each(none, some(Whim.pressure), some(:finger), some(:grains)) {
+    some(whim) => indulge(tab, whim)
+    none => for label in ["Stop the roll", "Roll the mallet"] { tab.click(label) }
+  }
+
+  expect (status(tab), tally(tab)[2]) == before and is_undisturbed(tab, 5900ms)
+  expect if is_open { becomes_true(1s, () => is_knocked(tab)) } else { is_undisturbed(tab, 7s) }
+}
+
+test "a faint solo isn't urged on again after a change that lasts no time at all" {
+  set_time_limit(3m)
+  tab = open_faint_solo("80", true)
+  wait(7s)
+  expect bun_glows(tab, "0.8")
+  indulge(tab, :pressure)
+  wait(3s)
+  expect bun_glows(tab, "0.4")
+}
