@@ -78,8 +78,7 @@ A gong that's then left alone has the figure in the book within 20 seconds, so l
 view and gets 20 frames a second. A herd that runs from a coarse figure can stop on too few of the
 new lines. So if the figure isn't in the book after 6, 9 or 12 seconds, the gong gets a knock in the
 middle, with the bow still on it. If it's still missing after 15, the grains are scattered afresh
-even though no jar has poured. Changing the bow, the pressure or the fingers calls this off, and so
-does pouring or clearing away. Slow motion has its own times, which are given below.
+even though no jar has poured. Slow motion has its own times, which are given below.
 
 "Roll it" is met once the roll drives its figure alone, not nearly choked, with the same pressure and
 grains. It places no finger. "Start the roll" lifts the fingers, rolls at a good place for the
@@ -89,14 +88,18 @@ alone. The rings go when the roll stops or moves. Showing one picks the finger t
 figure does.
 
 From the moment that this side is met, the same knocks and scattering see its mark through, so at 80%
-or more a gong that's left alone has the mark within 20 seconds. Stopping or moving the roll calls
-that off too. Two cases need more help than that, to keep the 20 seconds:
+or more a gong that's left alone has the mark within 20 seconds. Two cases need more help than that,
+to keep the 20 seconds:
 
 - A figure that's alone with a favor below 0.2 gets as little as half of the pressure, which may never
   clear the metal. So if its mark is missing after 6 seconds at 80% or more, the roll is urged on: it
-  drives that figure at the whole pressure, until the mark is earned or the guest changes anything.
+  drives that figure at the whole pressure, until the mark is earned or the guest takes over.
 - The Hot cross bun can take six seconds to draw after a scattering. So if a jar has poured since the
   last one, its scattering comes at 12 seconds, in place of the third knock.
+
+The guest takes over by changing the bow, the roll, the pressure or the fingers, or by pouring or
+clearing away. However briefly that lasts, it calls off the knocks, the scattering and the urging for
+good. Only setting a figure up again, or meeting a rolling hint that's open, starts the help afresh.
 
 Messages show at the top of the window, and never cover a hint or take a press that's meant for the
 gong. On a narrow screen they lie over the gong and let presses through, so those that go by

@@ -174,6 +174,13 @@ task forget_rings {
   @shown.clear()
 }
 
+// This runs at the change itself, since the guest may have put things back before a nudge is due.
+task call_off_help {
+  run while @as_left != dinner.setting
+
+  see_through.stop()
+}
+
 // The guest rests the fingers, so a mark's time starts at their last touch while the hint is met.
 task see_a_mark_through {
   run while @is_met and @side == :roll
@@ -205,7 +212,7 @@ action see_through(pattern: Pattern, way: Side) {
     // The grains stand still in a hidden tab, so this waits with them.
     _ = await Window.next_frame()
     done = if way == :roll { collection.rolled } else { collection.drawn }
-    if done.has(pattern) or @as_left != dinner.setting { return }
+    if done.has(pattern) { return }
     dinner.urge_on(pattern)
     match nudge {
       :urge => {}
