@@ -734,3 +734,24 @@ test "a faint solo isn't urged on again after a change that lasts no time at all
   wait(3s)
   expect bun_glows(tab, "0.4")
 }
+
+test "after two seconds of slow motion there's no knock, and the mark comes within 20 seconds" {
+  set_time_limit(3m)
+  tab = open_starfish_heap("80", false)
+  for time in [500ms, 2s] {
+    wait(time)
+    tab.press("t")
+  }
+
+  expect becomes_true(18s, () => is_knocked(tab) or has_mark(tab, "Starfish"))
+  expect not is_knocked(tab)
+}
+
+test "a light roll's first knock follows a flip of slow motion, either way" {
+  set_time_limit(3m)
+  (starts_slow, due) = each((true, 6150ms), (false, 23_400ms))
+  tab = open_starfish_heap("75", starts_slow)
+  wait(200ms)
+  tab.press("t")
+  expect is_undisturbed(tab, due - 250ms) and becomes_true(200ms, () => is_knocked(tab))
+}
