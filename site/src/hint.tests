@@ -1,4 +1,5 @@
 import test_tabs { BrowserTab, becomes_true, css, wait }
+import ./dice { Dice }
 import ./driving {
   color, has_mark, make_sprinkled_heap, open_bare_gong, open_gong, open_quiet_gong, point, pour,
   rest_three_fingers, shows_mallet, status, tally, tap,
@@ -754,4 +755,39 @@ test "a light roll's first knock follows a flip of slow motion, either way" {
   wait(200ms)
   tab.press("t")
   expect is_undisturbed(tab, due - 250ms) and becomes_true(200ms, () => is_knocked(tab))
+}
+
+// At 6.1 seconds the first knock is due, and is waiting for a frame.
+test "a spell of slow motion that lasts no time at all stops the knocks, whenever it comes" {
+  set_time_limit(5m)
+  tab = if each(false, true) { open_stuck_roll() } else { open_stuck_gong() }
+  expect is_undisturbed(tab, each(0s, 4s, 6100ms))
+  indulge(tab, :key("t t"))
+  expect is_undisturbed(tab, 7s)
+}
+
+test "a spell of slow motion before a figure is set up doesn't stop its knocks" {
+  set_time_limit(2m)
+  tab = open_stuck_gong()
+  indulge(tab, :key("t t b"))
+  tab.click("Set it up for me")
+  expect is_undisturbed(tab, 5900ms) and becomes_true(1s, () => is_knocked(tab))
+}
+
+test "below 80%, slow motion counts a quarter toward the wait, however it's flipped" {
+  set_time_limit(5m)
+  longest_spell_ms = each(500.0, 2000.0, 5000.0, 15_000.0)
+  tab = open_stuck_roll()
+  tab.type("Pressure", "75")
+  var dice = Dice(1787), stretch = 1, left = 5900ms
+  while left > 0s {
+    tab.press("t")
+    stretch = if stretch == 1 { 4 } else { 1 }
+    drawn = 4ms * dice.between(0.0, longest_spell_ms / 4.0).to_int_clamped(0, 15_000)
+    spell = min(drawn, left * stretch)
+    expect is_undisturbed(tab, spell)
+    left -= spell / stretch
+  }
+
+  expect becomes_true(1s, () => is_knocked(tab))
 }
