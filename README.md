@@ -120,7 +120,8 @@ bow, the roll, the fingers and the pressure as they are.
 
 A hint's 20 seconds are real ones in slow motion too, and the gong is never sped up to keep them.
 Turning slow motion on part way through isn't leaving the gong alone, so the 20 seconds then count
-from that flip. Once it has been on, a figure or a mark at 80% or more is seen through in this way:
+from that flip. Once it has been on, however briefly, a figure or a mark at 80% or more is seen
+through in this way, with the times still counted from when the help began:
 
 - There are no knocks. They'd fall on a herd that's still running, and leave it no time to recover.
 - If it's missing after 12 seconds, the grains are scattered afresh.
@@ -129,8 +130,8 @@ from that flip. Once it has been on, a figure or a mark at 80% or more is seen t
   Otherwise they're left for a minute.
 - A faint solo is urged on after 6 seconds as usual, or after 3 if it's the bun.
 
-Below 80% there are no 20 seconds to keep, so a mark gets the usual knocks and scattering, and slow
-motion makes the waits for them four times as long.
+Below 80% there are no 20 seconds to keep, so a mark gets the usual knocks and scattering. Each moment
+in slow motion counts a quarter toward the wait for them, and every other moment counts in full.
 
 ## The rules
 

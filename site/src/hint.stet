@@ -1,7 +1,7 @@
 // The figure that the guest has asked about, and how to draw it or earn its mark.
 import ./collection
 import ./dinner
-import ./nudges
+import ./nudges { Nudge }
 import ./patterns { Pattern }
 import ./point { Point }
 import ./recipes
@@ -22,6 +22,9 @@ var shown: List<Point> = []
 
 // How the gong was left, when a figure or a mark was last seen through.
 var as_left: dinner.Setting? = none
+
+// Whether slow motion has been on at all since then.
+var was_slowed = false
 
 pub live recipe = if @side == :rub and @wanted is some(pattern) {
   recipes.find(dinner.atlas, pattern)
@@ -197,28 +200,55 @@ action see_through(pattern: Pattern, way: Side) {
   restart if running
 
   @as_left = dinner.setting
-  var waited = 0s, was_slowed = dinner.is_slow
+  @was_slowed = dinner.is_slow
+  var waited = 0s
   loop {
     // A light roll isn't promised the 20 seconds, so its usual nudges are slowed with the gong.
-    stretch = if dinner.is_slow and not dinner.is_firm { dinner.slowness } else { 1 }
-    await sleep(nudges.time_between_nudges * stretch)
-    waited += nudges.time_between_nudges
+    if dinner.is_firm {
+      await sleep(nudges.time_between_nudges)
+    } else {
+      await sleep_with_the_gong(nudges.time_between_nudges)
+    }
 
-    // A herd that has lost time to slow motion is still behind once that's turned off.
-    was_slowed = was_slowed or dinner.is_slow
-    nudge =
-      nudges.due(waited, pattern, dinner.has_heap, was_slowed and dinner.is_firm) else continue
+    waited += nudges.time_between_nudges
+    if nudge_for(pattern, waited) is none { continue }
 
     // The grains stand still in a hidden tab, so this waits with them.
     _ = await Window.next_frame()
     done = if way == :roll { collection.rolled } else { collection.drawn }
     if done.has(pattern) { return }
+
+    // Slow motion may have been turned on since the last frame.
+    nudge = nudge_for(pattern, waited) else continue
     dinner.urge_on(pattern)
     match nudge {
       :urge => {}
       :knock => dinner.knock(Point {})
       :scatter => return dinner.scatter_afresh()
     }
+  }
+}
+
+fn nudge_for(pattern: Pattern, waited: Duration) -> Nudge? {
+  nudges.due(waited, pattern, dinner.has_heap, @was_slowed and dinner.is_firm)
+}
+
+// A herd that has lost time to slow motion is still behind once that's turned off.
+task notice_slow_motion {
+  run while dinner.is_slow
+
+  @was_slowed = true
+}
+
+// Each moment in slow motion counts a quarter toward `time`, and every other counts in full.
+fn sleep_with_the_gong(time: Duration) {
+  var left = time
+  while left > 0s {
+    (start, was_slow) = (Clock.monotonic(), dinner.is_slow)
+    stretch = if was_slow { dinner.slowness } else { 1 }
+    await race(() => await sleep(left * stretch), () => { await until dinner.is_slow != was_slow })
+    if dinner.is_slow == was_slow { return }
+    left -= (Clock.monotonic() - start) / stretch
   }
 }
 

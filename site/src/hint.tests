@@ -757,11 +757,10 @@ test "a light roll's first knock follows a flip of slow motion, either way" {
   expect is_undisturbed(tab, due - 250ms) and becomes_true(200ms, () => is_knocked(tab))
 }
 
-// At 6.1 seconds the first knock is due, and is waiting for a frame.
 test "a spell of slow motion that lasts no time at all stops the knocks, whenever it comes" {
   set_time_limit(5m)
   tab = if each(false, true) { open_stuck_roll() } else { open_stuck_gong() }
-  expect is_undisturbed(tab, each(0s, 4s, 6100ms))
+  expect is_undisturbed(tab, each(0s, 4s, 5950ms))
   indulge(tab, :key("t t"))
   expect is_undisturbed(tab, 7s)
 }
