@@ -790,3 +790,13 @@ test "below 80%, slow motion counts a quarter toward the wait, however it's flip
 
   expect becomes_true(1s, () => is_knocked(tab))
 }
+
+test "pressing harder on a faint solo doesn't cost its mark" {
+  set_time_limit(5m)
+  (is_slow, raised_at) = each((true, 5s), (false, 4s), (false, 6500ms))
+  tab = open_faint_solo("80", true)
+  if is_slow { tab.press("t") }
+  wait(raised_at)
+  tab.type("Pressure", "100")
+  expect becomes_true(20s - raised_at, () => has_mark(tab, "Hot cross bun"))
+}
