@@ -800,3 +800,41 @@ test "pressing harder on a faint solo doesn't cost its mark" {
   tab.type("Pressure", "100")
   expect becomes_true(20s - raised_at, () => has_mark(tab, "Hot cross bun"))
 }
+
+test "raising a firm pressure puts off no knock, and any other change of it is taking over" {
+  set_time_limit(5m)
+  (first, second, is_left_alone) = each(
+    ("80", "85", true),
+    ("90", "100", true),
+    ("100", "95", false),
+    ("100", "80", false),
+    ("75", "80", false),
+    ("70", "75", false),
+  )
+  tab = open_stuck_roll()
+  tab.type("Pressure", first)
+  wait(4s)
+  tab.type("Pressure", second)
+  expect is_undisturbed(tab, 1900ms) and becomes_true(1s, () => is_knocked(tab)) == is_left_alone
+}
+
+test "raising the pressure puts off no knock while the hint is still open, on either side" {
+  set_time_limit(3m)
+  tab = if each(false, true) { open_stuck_roll() } else { open_stuck_gong() }
+  wait(2s)
+  tab.type("Pressure", "90")
+  expect is_undisturbed(tab, 3900ms) and becomes_true(1s, () => is_knocked(tab))
+}
+
+test "a roll that's being urged on stays so at a higher pressure, until that's lowered" {
+  set_time_limit(3m)
+  tab = open_faint_solo("80", true)
+  tab.press("t")
+  wait(3100ms)
+  if each(false, true) { tab.click("Hot cross bun") }
+  for (percent, level) in [("90", "0.9"), ("100", "1"), ("95", "0.5")] {
+    tab.type("Pressure", percent)
+    wait(2s)
+    expect bun_glows(tab, level)
+  }
+}
