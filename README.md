@@ -100,6 +100,8 @@ to keep the 20 seconds:
 The guest takes over by changing the bow, the roll, the pressure or the fingers, or by pouring or
 clearing away. However briefly that lasts, it calls off the knocks, the scattering and the urging for
 good. Only setting a figure up again, or meeting a rolling hint that's open, starts the help afresh.
+Raising a pressure that's already 80% or more isn't taking over. It calls nothing off and puts nothing
+off, and a roll that's being urged on stays so, at the new pressure.
 
 Messages show at the top of the window, and never cover a hint or take a press that's meant for the
 gong. On a narrow screen they lie over the gong and let presses through, so those that go by

@@ -36,7 +36,13 @@ pub const slowness = 4
 pub type Playing = nothing | rub | roll
 
 // All that the guest has set, which stays the same for as long as the gong is left alone.
-pub data Setting { playing: Playing, spot: Point, pressure: Int, fingers: List<Point>, poured: Int }
+pub data Setting {
+  playing: Playing,
+  spot: Point,
+  pressure_changes: Int,
+  fingers: List<Point>,
+  poured: Int,
+}
 
 pub live atlas = Atlas()
 
@@ -51,6 +57,9 @@ pub var blows: List<Ripple> = []
 
 // The pressure of a rub or a roll, in percent.
 pub var pressure = firm_pressure
+
+// Raising a pressure that's already firm isn't counted, so that it calls off none of a hint's help.
+var pressure_changes = 0
 
 // A roll beats this many times as hard as the pressure says. It's 1 unless the roll is urged on.
 var urge = 1.0
@@ -88,7 +97,7 @@ pub live needs_grains = @tally.on_gong < fewest_grains
 pub live setting = Setting {
   playing: @playing,
   spot: @spot,
-  pressure: @pressure,
+  pressure_changes: @pressure_changes,
   fingers: @hand.places(),
   poured: @tally.poured,
 }
@@ -156,12 +165,21 @@ pub fn is_solo(pattern: Pattern) -> Bool { @is_rolling and rolling.is_solo(@cont
 
 pub fn pick_up(chosen: Tool) { @tool = chosen }
 
-pub fn set_pressure(percent: Int) { @pressure = percent }
+pub fn set_pressure(percent: Int) {
+  claim @pressure == percent and identical(@urge, old @urge)
+
+  // Raising a pressure of 80% or more leaves the gong alone, and any other change is taking over.
+  spec is_left_alone = percent == old @pressure or 80 <= old @pressure < percent
+  claim @pressure_changes == old @pressure_changes + if is_left_alone { 0 } else { 1 }
+
+  if percent < @pressure or (percent > @pressure and not @is_firm) { @pressure_changes += 1 }
+  @pressure = percent
+}
 
 pub fn press_firmly() {
   claim @pressure == if old @pressure < 80 { 80 } else { old @pressure }
 
-  @pressure = max(@pressure, firm_pressure)
+  set_pressure(max(@pressure, firm_pressure))
 }
 
 pub fn rub_at(chosen: Notch) {

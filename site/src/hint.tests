@@ -471,7 +471,7 @@ test "a change while a rolling hint is still met starts its mark's time afresh" 
   set_time_limit(2m)
   tab = open_stuck_roll()
   wait(2s)
-  tab.type("Pressure", "90")
+  tab.type("Pressure", "75")
   expect not becomes_true(5900ms, () => is_knocked(tab))
   expect becomes_true(1s, () => is_knocked(tab))
 }
@@ -562,7 +562,7 @@ test "a faint solo isn't urged on below 80%, or once the guest has taken over" {
   tab = open_faint_solo(if is_firm { "80" } else { "75" }, true)
   wait(7s)
   expect bun_glows(tab, if is_firm { "0.8" } else { "0.4" })
-  tab.type("Pressure", "100")
+  for percent in ["75", "100"] { tab.type("Pressure", percent) }
   wait(1s)
   expect bun_glows(tab, "0.5")
 }
