@@ -107,6 +107,8 @@ Messages show at the top of the window, and never cover a hint or take a press t
 gong. On a narrow screen they lie over the gong and let presses through, so those that go by
 themselves have no button there.
 
+On a short screen, a hint may lie over the book's last row, and a figure's tooltip over the hint.
+
 ### Slow motion
 
 Slow motion is off when the page opens, and isn't kept. It slows what happens on the gong to a quarter
@@ -254,8 +256,10 @@ scatterings, given how long the figure has been missing and whether a jar has po
   seconds, except for the bun and the pie with no pour.
 
 The time that a figure needs in slow motion was measured: 16 seconds for the bun, 10 for the pie and 7
-for the rest. It's only tested that the page keeps the time, notices slow motion, does what's due, and
-calls it off when the guest takes over. REVIEWS.md has cases where it doesn't.
+for the rest. It's proved that setting a new pressure is counted as a change, unless it's a raise from
+80% or more (`dinner.stet`). It's only tested that the page keeps the time, notices each flip of slow
+motion, does what's due, and calls it off for that change or any other taking over. That no help
+outlasts a change is checked after every event in the page's tests.
 
 The compiler checks that the gong and the grains are stepped in just one place, that only saving the
 book writes to the browser's storage, and that the page sends nothing (`app.stet`).

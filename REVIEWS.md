@@ -1,5 +1,8 @@
 # Reviews
 
+Bugs 1 to 6 below have since been fixed, and pressing harder no longer costs a mark. The owner settled
+bug 7 and the other questions as they were, and README.md gives those limits.
+
 ## 2027-01-09, after slow motion (757ee5f)
 
 I read the rules, the claims and the page's code, and played the page in Chromium from tests that
