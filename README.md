@@ -66,8 +66,10 @@ A hint has two sides, "Rub it" and "Roll it", and opens on the second during a r
 
 "Rub it" is met, and goes three seconds later, once its pattern sounds with a pressure of at least 50%
 and at least 2,000 grains on the gong. Until then it says which of those are lacking, and below 50%
-a caption that gives a pitch says to press harder too. That isn't all that the book needs: if you set
-a figure up by hand, you may still have to scatter a heap, or press harder on salt alone.
+a caption that gives a pitch says to press harder too. That isn't all that the book needs, and a figure
+that's set up by hand gets no help. You may still have to scatter a heap, or press harder on salt
+alone. At a light pressure, a herd that comes from a coarse figure can stop on too few of the new
+lines, and needs scattering too.
 
 "Set it up for me" places the bow and the finger, and raises any pressure below 80% to 80%. With
 fewer than 2,000 grains on the gong, it pours each kind up to the opening helping, counting those
@@ -101,7 +103,8 @@ The guest takes over by changing the bow, the roll, the pressure or the fingers,
 clearing away. However briefly that lasts, it calls off the knocks, the scattering and the urging for
 good. Only setting a figure up again, or meeting a rolling hint that's open, starts the help afresh.
 Raising a pressure that's already 80% or more isn't taking over. It calls nothing off and puts nothing
-off, and a roll that's being urged on stays so, at the new pressure.
+off, and a roll that's being urged on stays so, at the new pressure. A mark that's earned in another
+tab ends this tab's urging until the next nudge, or for good after the scattering.
 
 Messages show at the top of the window, and never cover a hint or take a press that's meant for the
 gong. On a narrow screen they lie over the gong and let presses through, so those that go by
