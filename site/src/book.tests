@@ -1,21 +1,16 @@
 import test_tabs { BrowserTab, TabStorageArea, becomes_true, css, wait }
-import ./driving {
-  make_sprinkled_heap, open_bare_gong, open_gong, open_quiet_gong, progress, status, tap,
-}
+import ./driving { make_sprinkled_heap, open_bare_gong, open_gong, open_quiet_gong, status, tap }
 import ./point { Point }
+import ./reading { bar, crossed_out, entry, glow, has_figure, progress }
 
 with test_tabs
-
-fn bar(tab: BrowserTab, title: Str) -> Text? {
-  tab.attribute(css("[data-tip='{title}'] .bar span"), "style")
-}
 
 test "a figure goes in the book once the grains have drawn it, and stays there" {
   set_time_limit(2m)
   tab = open_gong()
   expect progress(tab) == "0 of 20 drawn, 0 rolled"
   expect becomes_true(4s, () => tab.is_visible("Star anise is in your book."))
-  expect progress(tab) == "1 of 20 drawn, 0 rolled" and tab.count("Star anise, drawn") == 1
+  expect progress(tab) == "1 of 20 drawn, 0 rolled" and has_figure(tab, :anise)
   tab.reload()
   wait(3s)
   expect progress(tab) == "1 of 20 drawn, 0 rolled"
@@ -42,18 +37,16 @@ test "the bars and the crosses follow the bow and the fingers" {
   tap(tab, 1.0, 0.0)
 
   // At 3 o'clock the bun moves by 0.98 of a possible 1.3, and the pie has a still line.
-  expect bar(tab, "Hot cross bun") == "width: 75%;" and bar(tab, "Sliced pie") == "width: 0%;"
-  expect tab.count(css(".killed")) == 0
+  expect bar(tab, :bun) == 75.0 and bar(tab, :pie) == 0.0
+  expect crossed_out(tab).is_empty()
   tap(tab, 0.0, -0.7)
-  expect tab.count(css(".killed[data-tip='Hot cross bun']")) == 1
-  expect bar(tab, "Hot cross bun") == "width: 0%;"
+  expect crossed_out(tab).has(:bun) and bar(tab, :bun) == 0.0
 }
 
 test "the pattern that's sounding glows by its level" {
   tab = open_gong()
   wait(1s)
-  expect tab.attribute(css("[data-tip='Star anise']"), "style") == "--glow: 0.8;"
-  expect tab.attribute(css("[data-tip='Doily']"), "style") == "--glow: 0;"
+  expect glow(tab, :anise) == 0.8 and glow(tab, :doily) == 0.0
 }
 
 test "a figure is announced just once, even if the book can't be saved" {
@@ -68,12 +61,12 @@ test "a lighter pressure sounds the pattern more softly" {
   tab = open_gong()
   tab.type("Pressure", "30")
   wait(1s)
-  expect tab.attribute(css("[data-tip='Star anise']"), "style") == "--glow: 0.3;"
+  expect glow(tab, :anise) == 0.3
 }
 
 // The ends of the strokes in an entry's drawing.
-fn drawing(tab: BrowserTab, title: Str) -> List<Point> {
-  path = tab.attribute(css("[data-tip='{title}'] path"), "d") else ""
+fn drawing(tab: BrowserTab, pattern: Pattern) -> List<Point> {
+  path = tab.attribute(entry(pattern, selector: " path"), "d") else ""
   numbers =
     path.replace("M", " ").replace("L", " ").words().list().filter_map(word => word.to_float())
   numbers.chunks(2).map(pair => Point { x: pair[0], y: pair[1] })
@@ -82,7 +75,7 @@ fn drawing(tab: BrowserTab, title: Str) -> List<Point> {
 test "each entry shows its own pattern's still lines, the right way up" {
   tab = open_bare_gong()
   for pattern in Pattern.all {
-    ends = drawing(tab, pattern.title)
+    ends = drawing(tab, pattern)
     expect ends.size > 100
     for run in ends.chunks(10) {
       expect pattern.rise(pattern.swing_at(run[0].length()), run[0].bearing()).abs() < 0.07
@@ -91,7 +84,7 @@ test "each entry shows its own pattern's still lines, the right way up" {
 }
 
 test "the onion's entry shows its three rings" {
-  radii = drawing(open_gong(), "Onion").map(end => end.length())
+  radii = drawing(open_gong(), :onion).map(end => end.length())
   rings = [0.248, 0.569, 0.892]
   expect radii.all(radius => rings.any(ring => radius.is_near(ring, 0.005)))
   expect rings.all(ring => radii.any(radius => radius.is_near(ring, 0.005)))
@@ -147,7 +140,7 @@ test "a figure that has gone in the book is there at the next visit, whatever be
   mishap = each(Mishap.all)
   tab = open_gong()
   tab.set_storage_full(mishap == :full_storage)
-  expect becomes_true(4s, () => tab.count("Star anise, drawn") == 1)
+  expect becomes_true(4s, () => has_figure(tab, :anise))
   tab.click("Clear away")
   match mishap {
     // A browser that's killed forgets its latest writes to this area.
@@ -158,13 +151,13 @@ test "a figure that has gone in the book is there at the next visit, whatever be
       // A newer version may have written this, so it's left alone until there's a figure to add.
       overwrite(tab, `{"drawn":7`)
       for label in ["Scatter afresh", "Onion", "Set it up for me"] { tab.click(label) }
-      expect becomes_true(6s, () => tab.count("Onion, drawn") == 1)
+      expect becomes_true(6s, () => has_figure(tab, :onion))
     }
   }
 
   if mishap != :crash { wait(1s) }
   tab.reload()
-  expect tab.count("Star anise, drawn") == 1
+  expect has_figure(tab, :anise)
   expect progress(tab)
     == if mishap is :stale_tab | :damage {
       "2 of 20 drawn, 0 rolled"
@@ -202,8 +195,7 @@ test "a finger on the pie's own still line doesn't cross it out, though the bow 
   tab = open_bare_gong()
   tap(tab, 1.0, 0.0)
   tap(tab, 0.7, 0.003)
-  expect tab.count(css(".killed[data-tip='Hot cross bun']")) == 1
-  expect tab.count(css(".killed[data-tip='Sliced pie']")) == 0
+  expect crossed_out(tab).has(:bun) and not crossed_out(tab).has(:pie)
 }
 
 test "a heap in an even sprinkling isn't the bun" {
@@ -230,5 +222,5 @@ test "the bun's cross, with the strays that haven't reached it yet, isn't the wa
   tap(tab, 0.259, -0.966)
   expect status(tab).starts_with("Rubbing at half past 12 with 1 finger down: Waffle")
   wait(5s)
-  expect progress(tab) == "1 of 20 drawn, 0 rolled" and tab.count("Hot cross bun, drawn") == 1
+  expect progress(tab) == "1 of 20 drawn, 0 rolled" and has_figure(tab, :bun)
 }

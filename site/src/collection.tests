@@ -1,9 +1,9 @@
 // Earning marks, and keeping them.
 import test_tabs { BrowserTab, becomes_true, css, wait }
 import ./driving {
-  has_mark, make_sprinkled_heap, open_bare_gong, open_gong, progress, rest_three_fingers, status,
-  tap, three_fingers,
+  make_sprinkled_heap, open_bare_gong, open_gong, rest_three_fingers, status, tap, three_fingers,
 }
+import ./reading { entry, has_figure, has_mark, progress }
 
 with test_tabs
 
@@ -13,7 +13,7 @@ fn roll_the_starfish(tab: BrowserTab) {
   tab.click("Roll the mallet")
   rest_three_fingers(tab)
   tab.click("Scatter afresh")
-  expect becomes_true(6s, () => has_mark(tab, "Starfish"))
+  expect becomes_true(6s, () => has_mark(tab, :starfish))
 }
 
 // Every pattern's name but the starfish's, as they're saved.
@@ -40,11 +40,11 @@ test "a figure that's rubbed has no mark until it's rolled, and the rim then end
   tab = open_gong()
   rest_three_fingers(tab)
   tap(tab, 0.966, 0.259)
-  expect becomes_true(6s, () => tab.count("Starfish, drawn") == 1)
+  expect becomes_true(6s, () => has_figure(tab, :starfish))
   wait(1s)
   expect progress(tab) == "1 of 20 drawn, 0 rolled"
   tab.click("Roll the mallet")
-  expect tab.is_visible("Rub the rim") and becomes_true(2s, () => has_mark(tab, "Starfish"))
+  expect tab.is_visible("Rub the rim") and becomes_true(2s, () => has_mark(tab, :starfish))
   tap(tab, 0.966, 0.259)
   expect status(tab) == "Rubbing at half past 3 with 3 fingers down: Starfish, 298 Hz"
   expect tab.is_visible("Roll the mallet")
@@ -55,7 +55,7 @@ test "a figure that the grains still draw earns no mark unless the roll drives i
   tab = open_gong()
   rest_three_fingers(tab)
   tap(tab, 0.966, 0.259)
-  expect becomes_true(6s, () => tab.count("Starfish, drawn") == 1)
+  expect becomes_true(6s, () => has_figure(tab, :starfish))
   wait(1s)
   tab.click("Roll the mallet")
   match each("chord", "choked", "stopped", "bare") {
@@ -106,8 +106,8 @@ test "an older book opens with its figures and no marks, and a mark then outlast
   expect progress(tab) == "2 of 20 drawn, 0 rolled"
   roll_the_starfish(tab)
   tab.reload()
-  expect progress(tab) == "3 of 20 drawn, 1 rolled" and has_mark(tab, "Starfish")
-  expect tab.is_visible(css("[data-tip='Starfish'] .mark")) and tab.count(css(".mark")) == 1
+  expect progress(tab) == "3 of 20 drawn, 1 rolled" and has_mark(tab, :starfish)
+  expect tab.is_visible(entry(:starfish, selector: " .mark")) and tab.count(css(".mark")) == 1
 }
 
 type Mishap = crash | full_storage | stale_tab | unheard_tab | older_tab | damage
@@ -142,7 +142,7 @@ test "a mark is there at the next visit, whatever befalls the save" {
   if mishap is :full_storage | :stale_tab { wait(1s) }
   tab.reload()
   count = if mishap is :stale_tab | :unheard_tab { 2 } else { 1 }
-  expect has_mark(tab, "Starfish") and progress(tab) == "{count} of 20 drawn, {count} rolled"
+  expect has_mark(tab, :starfish) and progress(tab) == "{count} of 20 drawn, {count} rolled"
 }
 
 test "marks that can't be read are left alone while there's none to add" {

@@ -1,14 +1,9 @@
-import test_tabs { BrowserTab, css, wait }
+import test_tabs { wait }
 import ./driving { open_bare_gong, open_gong, status, tap }
 import ./patterns { Pattern }
+import ./reading { glow }
 
 with test_tabs
-
-// The book shows each pattern's level, to the nearest tenth.
-fn level(tab: BrowserTab, pattern: Pattern) -> F64 {
-  style = tab.attribute(css("[data-tip='{pattern.title}']"), "style") else ""
-  style.replace("--glow: ", "").replace(";", "").to_float() else panic("an entry has a glow")
-}
 
 test "the mallet wakes the patterns that move where it lands" {
   place = each(Point { x: 0.3, y: -0.6 }, Point { x: -0.5, y: 0.5 })
@@ -17,7 +12,7 @@ test "the mallet wakes the patterns that move where it lands" {
   tap(tab, place.x, place.y)
   for pattern in Pattern.all {
     rise = pattern.rise(pattern.swing_at(place.length()), place.bearing())
-    expect level(tab, pattern).is_near(0.55 * rise * rise, 0.07)
+    expect glow(tab, pattern).is_near(0.55 * rise * rise, 0.07)
   }
 }
 
@@ -26,13 +21,13 @@ test "with the bow lifted, a finger kills a struck note that moves beneath it, a
   tab.click("Mallet")
   tap(tab, 0.0, -0.8)
   wait(200ms)
-  expect level(tab, :bun) >= 0.3 and level(tab, :pie) >= 0.3
+  expect glow(tab, :bun) >= 0.3 and glow(tab, :pie) >= 0.3
 
   // The diagonals are still in the bun, and move in the pie.
   tab.click("Finger")
   tap(tab, 0.5, -0.5)
   wait(400ms)
-  expect level(tab, :bun) >= 0.3 and level(tab, :pie) == 0.0
+  expect glow(tab, :bun) >= 0.3 and glow(tab, :pie) == 0.0
 }
 
 test "the fifth finger kills the bun that the first four spared" {
@@ -41,10 +36,10 @@ test "the fifth finger kills the bun that the first four spared" {
   for (x, y) in [(0.4, 0.4), (-0.4, 0.4), (0.4, -0.4), (-0.4, -0.4)] { tap(tab, x, y) }
   wait(1s)
   expect status(tab) == "Rubbing at 3 o’clock with 4 fingers down: Hot cross bun, 111 Hz"
-  expect level(tab, :bun) == 0.8
+  expect glow(tab, :bun) == 0.8
   tap(tab, 0.0, 0.7)
   wait(500ms)
-  expect not status(tab).contains("bun") and level(tab, :bun) == 0.0
+  expect not status(tab).contains("bun") and glow(tab, :bun) == 0.0
 }
 
 test "a long gap between frames counts as a short one" {
@@ -54,7 +49,7 @@ test "a long gap between frames counts as a short one" {
   tap(tab, 0.0, -0.8)
   tab.set_frame_rate(1)
   wait(4s)
-  expect level(tab, :bun) >= 0.3
+  expect glow(tab, :bun) >= 0.3
 }
 
 test "only the book is kept between visits" {

@@ -59,10 +59,6 @@ pub fn color(tab: BrowserTab, x: F64, y: F64) -> TestColor {
 
 pub fn status(tab: BrowserTab) -> Text { tab.texts(css(".caption")).join("") }
 
-pub fn progress(tab: BrowserTab) -> Text { tab.texts(css(".book h2 small")).join("") }
-
-pub fn has_mark(tab: BrowserTab, title: Str) -> Bool { tab.count("{title}, drawn and rolled") == 1 }
-
 // The grains on the gong, those spilled and those poured.
 pub fn tally(tab: BrowserTab) -> List<Int> {
   tab.texts(css(".tally dd")).filter_map(figure => figure.replace(",", "").to_int())

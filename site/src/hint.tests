@@ -1,11 +1,12 @@
 import test_tabs { BrowserTab, becomes_true, css, wait }
 import ./dice { Dice }
 import ./driving {
-  color, has_mark, make_sprinkled_heap, open_bare_gong, open_gong, open_quiet_gong, point, pour,
+  color, make_sprinkled_heap, open_bare_gong, open_gong, open_quiet_gong, point, pour,
   rest_three_fingers, shows_mallet, status, tally, tap,
 }
-import ./shape { Atlas }
 import ./hands
+import ./reading { entry, glow, has_figure, has_mark }
+import ./shape { Atlas }
 import ./solos { Solo }
 
 with test_tabs
@@ -99,8 +100,8 @@ fn advice(tab: BrowserTab) -> Text { tab.texts(css(".hint p")).join("") }
 
 fn pressure(tab: BrowserTab) -> Text { tab.texts(css("output")).join("") }
 
-fn set_up(tab: BrowserTab, title: Str) {
-  tab.click(css("[data-tip='{title}']"))
+fn set_up(tab: BrowserTab, pattern: Pattern) {
+  tab.click(entry(pattern))
   tab.click("Set it up for me")
 }
 
@@ -109,8 +110,8 @@ fn follow_by_hand(tab: BrowserTab, pattern: Pattern) {
   for place in steps.fingers + [hands.spot_of(steps.notch)] { tap(tab, place.x, place.y) }
 }
 
-fn reaches_the_book(tab: BrowserTab, title: Str) -> Bool {
-  becomes_true(20s, () => tab.count("{title}, drawn") == 1)
+fn reaches_the_book(tab: BrowserTab, pattern: Pattern) -> Bool {
+  becomes_true(20s, () => has_figure(tab, pattern))
 }
 
 test "below half pressure, a hint stays up, and it and the caption say to press harder" {
@@ -147,14 +148,14 @@ test "setting a figure up on a bare gong pours a helping, and presses hard enoug
   expect advice(tab).ends_with(ending)
   tab.click("Set it up for me")
   expect pressure(tab) == after and tally(tab)[2] == 10_024
-  expect reaches_the_book(tab, "Waffle")
+  expect reaches_the_book(tab, :waffle)
 }
 
 test "setting a figure up counts the grains that have been poured already" {
   set_time_limit(2m)
   tab = open_bare_gong()
   pour(tab, "Pepper", 90, 0.0, 0.0)
-  set_up(tab, "Onion")
+  set_up(tab, :onion)
   expect tally(tab) == [10_090, 0, 10_090]
 }
 
@@ -163,12 +164,12 @@ test "setting a figure up scatters a heap, and the herd then runs from that figu
   tab = open_bare_gong()
   pour(tab, "Poppy", 50, 0.3, 0.2)
   expect tally(tab) == [4000, 0, 4000]
-  set_up(tab, "Wedding cake")
-  expect reaches_the_book(tab, "Wedding cake")
+  set_up(tab, :cake)
+  expect reaches_the_book(tab, :cake)
   spilled = tally(tab)[1]
-  set_up(tab, "Waffle")
+  set_up(tab, :waffle)
   expect tally(tab)[1] >= spilled > 0 and tally(tab)[2] == 4000
-  expect reaches_the_book(tab, "Waffle")
+  expect reaches_the_book(tab, :waffle)
 }
 
 test "the bun that's set up on a heap in an even sprinkling is in the book within 20 seconds" {
@@ -176,8 +177,8 @@ test "the bun that's set up on a heap in an even sprinkling is in the book withi
   tab = open_bare_gong()
   make_sprinkled_heap(tab)
   if each(false, true) { tab.press("t") }
-  set_up(tab, "Hot cross bun")
-  expect reaches_the_book(tab, "Hot cross bun")
+  set_up(tab, :bun)
+  expect reaches_the_book(tab, :bun)
 }
 
 test "a hint needs 2,000 grains on the gong, and spilled ones don't count" {
@@ -209,7 +210,7 @@ test "a figure that's set up is drawn even if the herd crept to it from the bun"
   set_time_limit(3m)
   tab = open_bare_gong()
   pour(tab, "Salt", 36, 0.0, 0.0)
-  set_up(tab, "Hot cross bun")
+  set_up(tab, :bun)
   wait(10s)
   tab.type("Pressure", "45")
   tab.click("Ravioli")
@@ -217,7 +218,7 @@ test "a figure that's set up is drawn even if the herd crept to it from the bun"
   wait(4s)
   tab.click("Set it up for me")
   spilled = tally(tab)[1]
-  expect reaches_the_book(tab, "Ravioli")
+  expect reaches_the_book(tab, :ravioli)
   expect tally(tab)[1] >= spilled > 0
 }
 
@@ -228,8 +229,8 @@ test "every figure that's set up is in the book within 20 seconds, from a small,
   tab = open_bare_gong()
   pour(tab, "Salt", 40, 0.0, 0.0)
   for pattern in each(Pattern.all[1..].chunks(5).list()) {
-    set_up(tab, "Hot cross bun")
-    expect reaches_the_book(tab, "Hot cross bun")
+    set_up(tab, :bun)
+    expect reaches_the_book(tab, :bun)
     wait(5s)
     tab.type("Pressure", "30")
     tab.click(pattern.title)
@@ -237,7 +238,7 @@ test "every figure that's set up is in the book within 20 seconds, from a small,
     wait(2s)
     spilled = tally(tab)[1]
     tab.click("Set it up for me")
-    expect reaches_the_book(tab, pattern.title)
+    expect reaches_the_book(tab, pattern)
     expect tally(tab)[1] >= spilled > 0 and tally(tab)[2] == 2400
   }
 }
@@ -246,14 +247,12 @@ test "every figure that's set up is in the book within 20 seconds, from a small,
 fn open_stuck_gong() -> BrowserTab {
   tab = open_bare_gong()
   tab.set_frame_rate(2)
-  set_up(tab, "Hot cross bun")
+  set_up(tab, :bun)
   tab
 }
 
 // The onion moves at the middle, and the bun's notch doesn't drive it.
-fn is_knocked(tab: BrowserTab) -> Bool {
-  tab.attribute(css("[data-tip='Onion']"), "style") is not "--glow: 0;" | "--glow: 0.1;"
-}
+fn is_knocked(tab: BrowserTab) -> Bool { glow(tab, :onion) > 0.1 }
 
 test "a figure that's stuck is knocked after 6 seconds, and scattered only after 15" {
   set_time_limit(2m)
@@ -285,9 +284,9 @@ test "once the guest has taken over, a figure that was set up is neither knocked
 test "a figure that has reached the book isn't knocked" {
   set_time_limit(2m)
   tab = open_bare_gong()
-  set_up(tab, "Star anise")
+  set_up(tab, :anise)
   expect not becomes_true(7s, () => is_knocked(tab))
-  expect tab.count("Star anise, drawn") == 1
+  expect has_figure(tab, :anise)
 }
 
 test "neither a pour that has been scattered nor an empty jar makes setting up scatter again" {
@@ -300,7 +299,7 @@ test "neither a pour that has been scattered nor an empty jar makes setting up s
   tap(tab, 1.0, 0.0)
   wait(1s)
   before = tally(tab)
-  set_up(tab, "Waffle")
+  set_up(tab, :waffle)
   expect tally(tab) == before and before[1] > 0
 }
 
@@ -321,8 +320,8 @@ fn shows_ring(tab: BrowserTab, place: Point) -> Bool {
   })
 }
 
-fn start_rolling(tab: BrowserTab, title: Str) {
-  for target in [css("[data-tip='{title}']"), "Roll it", "Start the roll"] { tab.click(target) }
+fn start_rolling(tab: BrowserTab, pattern: Pattern) {
+  for target in [entry(pattern), "Roll it", "Start the roll"] { tab.click(target) }
 }
 
 // Asks for every ring, and then taps in each, off its middle.
@@ -377,7 +376,7 @@ test "each press shows one more ring, and the rings go when the roll leaves its 
   set_time_limit(3m)
   [first, second] = solo_of(:onion).fingers else panic("the onion takes two fingers")
   tab = open_bare_gong()
-  start_rolling(tab, "Onion")
+  start_rolling(tab, :onion)
   tab.click("Clear away")
   tab.click("Show me a finger")
   expect shows_ring(tab, first) and not shows_ring(tab, second)
@@ -395,7 +394,7 @@ test "a ring draws in a finger that was there first, and puts the mallet down" {
   set_time_limit(2m)
   place = solo_of(:cake).fingers[0]
   tab = open_bare_gong()
-  start_rolling(tab, "Wedding cake")
+  start_rolling(tab, :cake)
   tap(tab, place.x - 0.06, place.y - 0.03)
   expect not status(tab).contains("Wedding cake alone")
   tab.click("Mallet")
@@ -434,11 +433,11 @@ test "following each rolling hint in turn earns every mark, each within 20 secon
   tab.type("Pressure", "30")
   for label in ["Clear away", "Hot cross bun", "Roll it"] { tab.click(label) }
   for pattern in Pattern.all {
-    if pattern != :bun { tab.click(css("[data-tip='{pattern.title}']")) }
+    if pattern != :bun { tab.click(entry(pattern)) }
     tab.click("Start the roll")
     follow_the_rings(tab, pattern)
     expect status(tab).contains("{pattern.title} alone, ")
-    expect becomes_true(20s, () => has_mark(tab, pattern.title))
+    expect becomes_true(20s, () => has_mark(tab, pattern))
   }
 
   expect tab.is_visible("Wedding cake completes your marks. Encore!") and tally(tab)[2] == 10_024
@@ -449,7 +448,7 @@ fn open_stuck_roll() -> BrowserTab {
   tab = open_bare_gong()
   tab.store(:unsent, "figures", `{"drawn":["bun"]}`)
   tab.set_frame_rate(2)
-  start_rolling(tab, "Hot cross bun")
+  start_rolling(tab, :bun)
   wait(4s)
   follow_the_rings(tab, :bun)
   tab
@@ -459,7 +458,7 @@ test "a mark that's stuck is knocked 6 seconds after its hint is met, and scatte
   set_time_limit(3m)
   tab = open_stuck_roll()
   wait(4s)
-  if each(false, true) { tab.click("Hot cross bun, drawn") }
+  if each(false, true) { tab.click(entry(:bun)) }
   expect not becomes_true(1900ms, () => is_knocked(tab))
   expect becomes_true(1s, () => is_knocked(tab))
   expect not becomes_true(8900ms, () => tally(tab)[1] == 0)
@@ -494,10 +493,10 @@ test "once the guest has taken over, a mark is neither knocked nor scattered for
 test "a roll is knocked neither before its hint is met, nor once it has its mark" {
   set_time_limit(3m)
   tab = open_bare_gong()
-  start_rolling(tab, "Star anise")
+  start_rolling(tab, :anise)
   expect not becomes_true(7s, () => is_knocked(tab))
   follow_the_rings(tab, :anise)
-  expect not becomes_true(7s, () => is_knocked(tab)) and has_mark(tab, "Star anise")
+  expect not becomes_true(7s, () => is_knocked(tab)) and has_mark(tab, :anise)
 }
 
 // The hint has just been met, and only a scattering can get this heap its mark.
@@ -515,26 +514,26 @@ fn open_starfish_heap(percent: Str, is_slow: Bool) -> BrowserTab {
 test "a hint that's met by hand sees its mark through from a heap" {
   set_time_limit(3m)
   tab = open_starfish_heap("80", false)
-  expect not becomes_true(15s, () => has_mark(tab, "Starfish"))
-  expect becomes_true(5s, () => has_mark(tab, "Starfish"))
+  expect not becomes_true(15s, () => has_mark(tab, :starfish))
+  expect becomes_true(5s, () => has_mark(tab, :starfish))
 }
 
 test "a heap of salt under the bun, which is the slowest to draw, has its mark within 20 seconds" {
   set_time_limit(3m)
   tab = open_bare_gong()
-  start_rolling(tab, "Hot cross bun")
+  start_rolling(tab, :bun)
   tab.click("Clear away")
   pour(tab, "Salt", 40, 0.3, 0.2)
   follow_the_rings(tab, :bun)
   expect advice(tab) == "That’s the one. Watch them run."
-  expect becomes_true(20s, () => has_mark(tab, "Hot cross bun"))
+  expect becomes_true(20s, () => has_mark(tab, :bun))
 }
 
 // The extra finger leaves the bun a favor just over 0.1, so it gets about half of the pressure.
 fn open_faint_solo(percent: Str, is_all_salt: Bool) -> BrowserTab {
   tab = open_bare_gong()
   if is_all_salt { pour(tab, "Salt", 40, 0.0, 0.0) }
-  start_rolling(tab, "Hot cross bun")
+  start_rolling(tab, :bun)
   tab.type("Pressure", percent)
   tap(tab, 0.5, 0.404)
   follow_the_rings(tab, :bun)
@@ -542,18 +541,14 @@ fn open_faint_solo(percent: Str, is_all_salt: Bool) -> BrowserTab {
   tab
 }
 
-fn bun_glows(tab: BrowserTab, level: Str) -> Bool {
-  tab.attribute(css("[data-tip='Hot cross bun']"), "style") == "--glow: {level};"
-}
-
 test "a faint solo has its mark within 20 seconds, and is urged on only while that's overdue" {
   set_time_limit(3m)
   tab = open_faint_solo("80", each(false, true))
   wait(5900ms)
-  expect bun_glows(tab, "0.4")
-  expect becomes_true(14s, () => has_mark(tab, "Hot cross bun"))
+  expect glow(tab, :bun) == 0.4
+  expect becomes_true(14s, () => has_mark(tab, :bun))
   wait(1s)
-  expect bun_glows(tab, "0.4")
+  expect glow(tab, :bun) == 0.4
 }
 
 test "a faint solo isn't urged on below 80%, or once the guest has taken over" {
@@ -561,19 +556,19 @@ test "a faint solo isn't urged on below 80%, or once the guest has taken over" {
   is_firm = each(false, true)
   tab = open_faint_solo(if is_firm { "80" } else { "75" }, true)
   wait(7s)
-  expect bun_glows(tab, if is_firm { "0.8" } else { "0.4" })
+  expect glow(tab, :bun) == if is_firm { 0.8 } else { 0.4 }
   for percent in ["75", "100"] { tab.type("Pressure", percent) }
   wait(1s)
-  expect bun_glows(tab, "0.5")
+  expect glow(tab, :bun) == 0.5
 }
 
 // Whether the book gets this entry with no knock, and no scattering to put spilled grains back.
-fn is_left_to_run(tab: BrowserTab, entry: Str, within: Duration) -> Bool {
+fn is_left_to_run(tab: BrowserTab, label: Str, within: Duration) -> Bool {
   var spilled = 0, is_disturbed = false
   is_drawn = becomes_true(within, () => {
     is_disturbed = is_disturbed or is_knocked(tab) or tally(tab)[1] < spilled
     spilled = tally(tab)[1]
-    tab.count(entry) == 1
+    tab.count(label) == 1
   })
 
   is_drawn and not is_disturbed
@@ -581,16 +576,16 @@ fn is_left_to_run(tab: BrowserTab, entry: Str, within: Duration) -> Bool {
 
 test "in slow motion the slowest figures are left to run, and are in the book within 20 seconds" {
   set_time_limit(5m)
-  title = each("Hot cross bun", "Sliced pie", "Startled guest")
+  pattern = each(Pattern.bun, :pie, :guest)
   tab = open_bare_gong()
   pour(tab, "Salt", 40, 0.0, 0.0)
   tab.press("t")
-  set_up(tab, title)
+  set_up(tab, pattern)
   wait(2900ms)
   expect tab.count(css(".hint")) == 1
   wait(200ms)
-  expect tab.count(css(".hint")) == 0 and tab.count("{title}, drawn") == 0
-  expect is_left_to_run(tab, "{title}, drawn", within: 16_900ms)
+  expect tab.count(css(".hint")) == 0 and not has_figure(tab, pattern)
+  expect is_left_to_run(tab, "{pattern.title}, drawn", within: 16_900ms)
 }
 
 test "a figure isn't knocked for time that it lost to slow motion, however that's flipped" {
@@ -599,7 +594,7 @@ test "a figure isn't knocked for time that it lost to slow motion, however that'
   pour(tab, "Salt", 40, 0.0, 0.0)
   (starts_slow, flip_at) = each((false, 1s), (true, 5s))
   if starts_slow { tab.press("t") }
-  set_up(tab, "Hot cross bun")
+  set_up(tab, :bun)
   wait(flip_at)
   tab.press("t")
   expect is_left_to_run(tab, "Hot cross bun, drawn", within: 20s - flip_at)
@@ -609,7 +604,7 @@ test "in slow motion a herd that's stuck is scattered after 12 seconds, and has 
   set_time_limit(3m)
   tab = open_bare_gong()
   pour(tab, "Salt", 36, 0.0, 0.0)
-  set_up(tab, "Hot cross bun")
+  set_up(tab, :bun)
   wait(10s)
   tab.type("Pressure", "45")
   tab.click("Ravioli")
@@ -618,9 +613,9 @@ test "in slow motion a herd that's stuck is scattered after 12 seconds, and has 
   tab.press("t")
   tab.click("Set it up for me")
   wait(11_900ms)
-  expect tab.count("Ravioli, drawn") == 0 and tally(tab)[1] > 0
+  expect not has_figure(tab, :ravioli) and tally(tab)[1] > 0
   expect becomes_true(400ms, () => tally(tab)[1] == 0)
-  expect becomes_true(7700ms, () => tab.count("Ravioli, drawn") == 1)
+  expect becomes_true(7700ms, () => has_figure(tab, :ravioli))
 }
 
 test "in slow motion a heap of salt has its mark within 20 seconds, under the slowest figures" {
@@ -628,12 +623,12 @@ test "in slow motion a heap of salt has its mark within 20 seconds, under the sl
   pattern = each(Pattern.bun, :pie, :guest)
   tab = open_bare_gong()
   tab.press("t")
-  start_rolling(tab, pattern.title)
+  start_rolling(tab, pattern)
   tab.click("Clear away")
   pour(tab, "Salt", 40, 0.3, 0.2)
   follow_the_rings(tab, pattern)
   expect advice(tab) == "That’s the one. Watch them run."
-  expect becomes_true(20s, () => has_mark(tab, pattern.title))
+  expect becomes_true(20s, () => has_mark(tab, pattern))
 }
 
 test "in slow motion a faint solo has its mark within 20 seconds" {
@@ -648,7 +643,7 @@ test "in slow motion a light roll's first knock comes after 24 seconds" {
   tab = open_bare_gong()
   tab.set_frame_rate(2)
   tab.press("t")
-  start_rolling(tab, "Hot cross bun")
+  start_rolling(tab, :bun)
   tab.type("Pressure", "75")
   follow_the_rings(tab, :bun)
   wait(20s)
@@ -672,7 +667,7 @@ test "a roll that's stopped and started again gets no knock and no scattering" {
   tab.click("Stop the roll")
   wait(2s)
   tab.click("Roll the mallet")
-  expect is_undisturbed(tab, 24_500ms) and not has_mark(tab, "Starfish")
+  expect is_undisturbed(tab, 24_500ms) and not has_mark(tab, :starfish)
 }
 
 test "the bun gets no knock after its bow is lifted and put back, or its grains are replaced" {
@@ -680,7 +675,7 @@ test "the bun gets no knock after its bow is lifted and put back, or its grains 
   (change, at, put_back) =
     each(("Lift the bow", 1s, "Rub the rim"), ("Clear away", 2s, "Scatter afresh"))
   tab = open_quiet_gong()
-  set_up(tab, "Hot cross bun")
+  set_up(tab, :bun)
   wait(at)
   tab.click(change)
   wait(5s - at)
@@ -730,10 +725,10 @@ test "a faint solo isn't urged on again after a change that lasts no time at all
   set_time_limit(3m)
   tab = open_faint_solo("80", true)
   wait(7s)
-  expect bun_glows(tab, "0.8")
+  expect glow(tab, :bun) == 0.8
   indulge(tab, :pressure)
   wait(3s)
-  expect bun_glows(tab, "0.4")
+  expect glow(tab, :bun) == 0.4
 }
 
 test "after two seconds of slow motion there's no knock, and the mark comes within 20 seconds" {
@@ -744,7 +739,7 @@ test "after two seconds of slow motion there's no knock, and the mark comes with
     tab.press("t")
   }
 
-  expect becomes_true(18s, () => is_knocked(tab) or has_mark(tab, "Starfish"))
+  expect becomes_true(18s, () => is_knocked(tab) or has_mark(tab, :starfish))
   expect not is_knocked(tab)
 }
 
@@ -798,7 +793,7 @@ test "pressing harder on a faint solo doesn't cost its mark" {
   if is_slow { tab.press("t") }
   wait(raised_at)
   tab.type("Pressure", "100")
-  expect becomes_true(20s - raised_at, () => has_mark(tab, "Hot cross bun"))
+  expect becomes_true(20s - raised_at, () => has_mark(tab, :bun))
 }
 
 test "raising a firm pressure puts off no knock, and any other change of it is taking over" {
@@ -832,9 +827,9 @@ test "a roll that's being urged on stays so at a higher pressure, until that's l
   tab.press("t")
   wait(3100ms)
   if each(false, true) { tab.click("Hot cross bun") }
-  for (percent, level) in [("90", "0.9"), ("100", "1"), ("95", "0.5")] {
+  for (percent, level) in [("90", 0.9), ("100", 1.0), ("95", 0.5)] {
     tab.type("Pressure", percent)
     wait(2s)
-    expect bun_glows(tab, level)
+    expect glow(tab, :bun) == level
   }
 }

@@ -1,9 +1,10 @@
 // The switch for slow motion, and what it does and doesn't slow.
 import test_tabs { BrowserTab, becomes_true, css, wait }
 import ./driving {
-  canvas, has_mark, open_bare_gong, open_gong, open_quiet_gong, point, pour, rest_three_fingers,
-  status, tally, tap,
+  canvas, open_bare_gong, open_gong, open_quiet_gong, point, pour, rest_three_fingers, status,
+  tally, tap,
 }
+import ./reading { bar, glow, has_figure, has_mark }
 
 with test_tabs
 
@@ -53,8 +54,8 @@ test "in slow motion a rub is captioned at once, and its figure is drawn late" {
   for label in ["Slow motion", "Rub the rim"] { tab.click(label) }
   expect status(tab) == "Rubbing at half past 2: Star anise, 564 Hz"
   wait(2500ms)
-  expect tab.count("Star anise, drawn") == 0
-  expect becomes_true(7500ms, () => tab.count("Star anise, drawn") == 1)
+  expect not has_figure(tab, :anise)
+  expect becomes_true(7500ms, () => has_figure(tab, :anise))
 }
 
 test "in slow motion a roll is captioned at once, its mark comes late, and the message is as brief" {
@@ -65,8 +66,8 @@ test "in slow motion a roll is captioned at once, its mark comes late, and the m
   tab.click("Roll the mallet")
   expect status(tab) == "Rolling with 3 fingers down: Starfish alone, 298 Hz"
   wait(2500ms)
-  expect not has_mark(tab, "Starfish")
-  expect becomes_true(7500ms, () => has_mark(tab, "Starfish"))
+  expect not has_mark(tab, :starfish)
+  expect becomes_true(7500ms, () => has_mark(tab, :starfish))
   wait(2800ms)
   expect tab.is_visible("Starfish is rolled.")
   wait(400ms)
@@ -103,14 +104,8 @@ test "a flip leaves the bow or the roll, the fingers, the pressure and the note 
   }
 }
 
-fn how_it_is_played(tab: BrowserTab) -> List<Text?> {
-  starfish = "[data-tip='Starfish']"
-  [
-    status(tab),
-    tab.value("Pressure"),
-    tab.attribute(css(starfish), "style"),
-    tab.attribute(css("{starfish} .bar span"), "style"),
-  ]
+fn how_it_is_played(tab: BrowserTab) -> (Text, Text, F64, F64) {
+  (status(tab), tab.value("Pressure"), glow(tab, :starfish), bar(tab, :starfish))
 }
 
 fn saved_picture(tab: BrowserTab) -> List<u8> {
@@ -123,7 +118,7 @@ fn saved_picture(tab: BrowserTab) -> List<u8> {
 test "flipping the switch over a finished figure moves no grain" {
   set_time_limit(3m)
   tab = open_gong()
-  expect becomes_true(4s, () => tab.count("Star anise, drawn") == 1)
+  expect becomes_true(4s, () => has_figure(tab, :anise))
   tab.click("Lift the bow")
   expect becomes_true(10s, () => status(tab) == silent)
   wait(1s)

@@ -5,21 +5,16 @@ import ./driving {
   three_fingers,
 }
 import ./patterns { Pattern }
+import ./reading { bar, crossed_out, driven, glow }
 
 with test_tabs
 
-fn having(tab: BrowserTab, selector: Str) -> List<Pattern> {
-  Pattern.all.filter(pattern => tab.count(css("[data-tip='{pattern.title}']{selector}")) == 1)
-}
-
-// In percent.
-fn bar(tab: BrowserTab, pattern: Pattern) -> Int {
-  style = tab.attribute(css("[data-tip='{pattern.title}'] .bar span"), "style") else ""
-  style.replace("width: ", "").replace("%;", "").to_int() else panic("an entry has a bar")
-}
-
 fn with_bars(tab: BrowserTab) -> List<Pattern> {
-  Pattern.all.filter(pattern => bar(tab, pattern) > 0)
+  Pattern.all.filter(pattern => bar(tab, pattern) > 0.0)
+}
+
+fn glowing(tab: BrowserTab, level: F64) -> List<Pattern> {
+  Pattern.all.filter(pattern => glow(tab, pattern) == level)
 }
 
 test "the button lifts the bow and rolls a whole chord, and then stops it" {
@@ -40,14 +35,13 @@ test "the fingers thin a roll's chord, in the caption and in the book" {
   tap(tab, three_fingers[0].0, three_fingers[0].1)
   expect status(tab) == "Rolling with 1 finger down: Starfish and 4 others"
   spared = [Pattern.starfish, :knot, :lemon, :lotus, :cake]
-  expect with_bars(tab) == spared and having(tab, ".driven") == spared
-  expect having(tab, ".killed") == Pattern.all.filter(pattern => not spared.has(pattern))
+  expect with_bars(tab) == spared and driven(tab) == spared
+  expect crossed_out(tab) == Pattern.all.filter(pattern => not spared.has(pattern))
 
   tap(tab, three_fingers[1].0, three_fingers[1].1)
   expect status(tab) == "Rolling with 2 fingers down: Starfish and Wedding cake"
   wait(1s)
-  expect having(tab, "[style='--glow: 0.5;']") == [:starfish]
-  expect having(tab, "[style='--glow: 0.3;']") == [:cake]
+  expect glowing(tab, 0.5) == [:starfish] and glowing(tab, 0.3) == [:cake]
 
   tap(tab, three_fingers[2].0, three_fingers[2].1)
   alone = "Rolling with 3 fingers down: Starfish alone, 298 Hz"
@@ -67,7 +61,7 @@ test "a fourth finger chokes the roll, and the grains come to rest" {
   wait(2s)
   tab.click("Scatter afresh")
   wait(2s)
-  expect having(tab, "[style='--glow: 0;']").size == 20 and tally(tab) == [10_024, 0, 10_024]
+  expect glowing(tab, 0.0).size == 20 and tally(tab) == [10_024, 0, 10_024]
 }
 
 test "the caption says when a roll's one pattern is nearly choked" {
@@ -93,7 +87,7 @@ test "every way of rubbing ends a roll, and the book shows the bow again" {
 
   expect status(tab).starts_with("Rubbing at") and tab.is_visible("Roll the mallet")
   longest = Pattern.all.max_by(pattern => bar(tab, pattern)) else panic("there are patterns")
-  expect status(tab).contains(longest.title) and having(tab, ".driven").is_empty()
+  expect status(tab).contains(longest.title) and driven(tab).is_empty()
   tab.click("Lift the bow")
   expect tab.is_visible("Roll the mallet")
 }
