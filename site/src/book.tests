@@ -1,4 +1,4 @@
-import test_tabs { BrowserTab, TabStorageArea, becomes_true, css, wait }
+import test_tabs { BrowserTab, becomes_true, wait }
 import ./driving { make_sprinkled_heap, open_bare_gong, open_gong, open_quiet_gong, status, tap }
 import ./point { Point }
 import ./reading { bar, crossed_out, entry, glow, has_figure, progress }
@@ -49,14 +49,6 @@ test "the pattern that's sounding glows by its level" {
   expect glow(tab, :anise) == 0.8 and glow(tab, :doily) == 0.0
 }
 
-test "a figure is announced just once, even if the book can't be saved" {
-  tab = open_gong()
-  tab.set_storage_full(true)
-  wait(4s)
-  expect tab.count(css(".toast"), showing: "Star anise is in your book.") == 1
-  expect progress(tab) == "1 of 20 drawn, 0 rolled"
-}
-
 test "a lighter pressure sounds the pattern more softly" {
   tab = open_gong()
   tab.type("Pressure", "30")
@@ -90,22 +82,6 @@ test "the onion's entry shows its three rings" {
   expect rings.all(ring => radii.any(radius => radius.is_near(ring, 0.005)))
 }
 
-test "a book that can't be read starts empty, and is filled again" {
-  set_time_limit(2m)
-  tab = open_gong()
-  tab.store(:unsent, "figures", `{"drawn":7`)
-  expect progress(tab) == "0 of 20 drawn, 0 rolled"
-  expect becomes_true(4s, () => progress(tab) == "1 of 20 drawn, 0 rolled")
-}
-
-test "a new figure joins those that another tab has just saved" {
-  set_time_limit(2m)
-  tab = open_gong()
-  tab.store(:unsent, "figures", `{"drawn":["onion"]}`, is_heard: false)
-  expect becomes_true(4s, () => progress(tab) == "2 of 20 drawn, 0 rolled")
-  expect tab.stored(:unsent, "figures") == `{"drawn":["onion","anise"]}`
-}
-
 test "a pattern that sounds too softly to gather the grains doesn't go in the book" {
   tab = open_bare_gong()
   tab.click("Scatter afresh")
@@ -113,82 +89,6 @@ test "a pattern that sounds too softly to gather the grains doesn't go in the bo
   tab.click("Rub the rim")
   wait(2s)
   expect progress(tab) == "0 of 20 drawn, 0 rolled"
-}
-
-test "a figure that there was no room to save is saved once there is" {
-  set_time_limit(2m)
-  tab = open_gong()
-  tab.set_storage_full(true)
-  expect becomes_true(4s, () => progress(tab) == "1 of 20 drawn, 0 rolled")
-  tab.set_storage_full(false)
-  wait(1s)
-  tab.reload()
-  expect progress(tab) == "1 of 20 drawn, 0 rolled"
-}
-
-type Mishap = crash | full_storage | stale_tab | damage
-
-// Replaces the book wherever the page has saved it.
-fn overwrite(tab: BrowserTab, text: Str) {
-  for area in [TabStorageArea.local, :unsent] {
-    for key in tab.stored_keys(area) { tab.store(area, key, text) }
-  }
-}
-
-test "a figure that has gone in the book is there at the next visit, whatever befalls the save" {
-  set_time_limit(3m)
-  mishap = each(Mishap.all)
-  tab = open_gong()
-  tab.set_storage_full(mishap == :full_storage)
-  expect becomes_true(4s, () => has_figure(tab, :anise))
-  tab.click("Clear away")
-  match mishap {
-    // A browser that's killed forgets its latest writes to this area.
-    :crash => for key in tab.stored_keys(:local) { tab.store(:local, key, none, is_heard: false) }
-    :full_storage => tab.set_storage_full(false)
-    :stale_tab => overwrite(tab, `{"drawn":["onion"]}`)
-    :damage => {
-      // A newer version may have written this, so it's left alone until there's a figure to add.
-      overwrite(tab, `{"drawn":7`)
-      for label in ["Scatter afresh", "Onion", "Set it up for me"] { tab.click(label) }
-      expect becomes_true(6s, () => has_figure(tab, :onion))
-    }
-  }
-
-  if mishap != :crash { wait(1s) }
-  tab.reload()
-  expect has_figure(tab, :anise)
-  expect progress(tab)
-    == if mishap is :stale_tab | :damage {
-      "2 of 20 drawn, 0 rolled"
-    } else {
-      "1 of 20 drawn, 0 rolled"
-    }
-}
-
-test "a book from an earlier version is kept, and new figures join it" {
-  set_time_limit(2m)
-  tab = open_gong()
-  tab.store(:local, "figures", `{"drawn":["onion","bun"]}`)
-  tab.reload()
-  expect progress(tab) == "2 of 20 drawn, 0 rolled"
-  expect becomes_true(4s, () => progress(tab) == "3 of 20 drawn, 0 rolled")
-  tab.reload()
-  expect progress(tab) == "3 of 20 drawn, 0 rolled"
-  expect tab.stored(:local, "figures") == `{"drawn":["onion","bun"]}`
-}
-
-test "the notice of a failed save stays dismissed while the page tries again" {
-  set_time_limit(2m)
-  tab = open_gong()
-  tab.set_storage_full(true)
-  notice = "Your changes couldn't be saved on this device."
-  expect becomes_true(4s, () => tab.screen().contains(notice))
-  tab.click("Clear away")
-  wait(4s)
-  tab.click("Dismiss")
-  wait(1s)
-  expect not tab.screen().contains(notice)
 }
 
 test "a finger on the pie's own still line doesn't cross it out, though the bow misses it" {

@@ -1,20 +1,14 @@
 // Earning marks, and keeping them.
 import test_tabs { BrowserTab, becomes_true, css, wait }
 import ./driving {
-  make_sprinkled_heap, open_bare_gong, open_gong, rest_three_fingers, status, tap, three_fingers,
+  make_sprinkled_heap, open_bare_gong, open_gong, rest_three_fingers, roll_the_starfish, status,
+  tap, three_fingers,
 }
-import ./reading { entry, has_figure, has_mark, progress }
+import ./reading { has_figure, has_mark, progress }
 
 with test_tabs
 
 fn messages(tab: BrowserTab, words: Str) -> Int { tab.count(css(".toast"), showing: words) }
-
-fn roll_the_starfish(tab: BrowserTab) {
-  tab.click("Roll the mallet")
-  rest_three_fingers(tab)
-  tab.click("Scatter afresh")
-  expect becomes_true(6s, () => has_mark(tab, :starfish))
-}
 
 // Every pattern's name but the starfish's, as they're saved.
 fn the_others() -> Text {
@@ -96,61 +90,6 @@ test "the twentieth mark calls for an encore, and a mark can complete the book t
   expect tab.is_visible("Starfish completes your marks. Encore!") == is_last_mark
   expect tab.is_visible("Starfish is rolled.") != is_last_mark
   expect tab.is_visible("Starfish completes your book. Dinner is served!") != is_last_mark
-}
-
-test "an older book opens with its figures and no marks, and a mark then outlasts a reload" {
-  set_time_limit(2m)
-  tab = open_bare_gong()
-  tab.store(:unsent, "figures", `{"drawn":["anise","onion"]}`)
-  tab.reload()
-  expect progress(tab) == "2 of 20 drawn, 0 rolled"
-  roll_the_starfish(tab)
-  tab.reload()
-  expect progress(tab) == "3 of 20 drawn, 1 rolled" and has_mark(tab, :starfish)
-  expect tab.is_visible(entry(:starfish, selector: " .mark")) and tab.count(css(".mark")) == 1
-}
-
-type Mishap = crash | full_storage | stale_tab | unheard_tab | older_tab | damage
-
-test "a mark is there at the next visit, whatever befalls the save" {
-  set_time_limit(5m)
-  mishap = each(Mishap.all)
-  tab = open_bare_gong()
-  onion = `{"rolled":["onion"]}`
-  if mishap == :damage { tab.store(:unsent, "marks", `{"rolled":7`) }
-  if mishap == :unheard_tab { tab.store(:unsent, "marks", onion, is_heard: false) }
-  tab.set_storage_full(mishap == :full_storage)
-  roll_the_starfish(tab)
-  tab.click("Clear away")
-  match mishap {
-    // A browser that's killed forgets its latest writes to this area.
-    :crash => for key in tab.stored_keys(:local) { tab.store(:local, key, none, is_heard: false) }
-    :full_storage => {
-      expect tab.count(css("[role=alert]"), showing: "couldn't be saved") == 1
-      tab.click(css("[role=alert] button"))
-      wait(1s)
-      expect tab.count(css("[role=alert]"), showing: "couldn't be saved") == 0
-      tab.set_storage_full(false)
-    }
-    :stale_tab => tab.store(:unsent, "marks", onion)
-
-    // It knows nothing of marks, and this page is gone before it can put anything right.
-    :older_tab => tab.store(:unsent, "figures", `{"drawn":[]}`, is_heard: false)
-    :unheard_tab | :damage => {}
-  }
-
-  if mishap is :full_storage | :stale_tab { wait(1s) }
-  tab.reload()
-  count = if mishap is :stale_tab | :unheard_tab { 2 } else { 1 }
-  expect has_mark(tab, :starfish) and progress(tab) == "{count} of 20 drawn, {count} rolled"
-}
-
-test "marks that can't be read are left alone while there's none to add" {
-  set_time_limit(2m)
-  tab = open_gong()
-  tab.store(:unsent, "marks", `{"rolled":7`)
-  expect becomes_true(4s, () => progress(tab) == "1 of 20 drawn, 0 rolled")
-  expect tab.stored(:unsent, "marks") == `{"rolled":7`
 }
 
 test "a heap in an even sprinkling earns no mark" {

@@ -1,5 +1,5 @@
 import test_tabs { wait }
-import ./driving { open_bare_gong, open_gong, status, tap }
+import ./driving { open_bare_gong, status, tap }
 import ./patterns { Pattern }
 import ./reading { glow }
 
@@ -50,15 +50,4 @@ test "a long gap between frames counts as a short one" {
   tab.set_frame_rate(1)
   wait(4s)
   expect glow(tab, :bun) >= 0.3
-}
-
-test "only the book is kept between visits" {
-  set_time_limit(2m)
-  tab = open_gong()
-  tab.type("Pressure", "100")
-  tab.click("Show the shaking")
-  tab.click("Salt")
-  wait(3s)
-  expect tab.stored_keys(:unsent) == ["figures"]
-  expect tab.stored_keys(:local).is_empty() and tab.stored_keys(:session).is_empty()
 }

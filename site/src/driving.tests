@@ -1,5 +1,6 @@
 // Steps that the page tests share. Places are in the gong's radii, from its middle.
-import test_tabs { BrowserTab, TestColor, css, open_blank_tab, wait }
+import test_tabs { BrowserTab, TestColor, becomes_true, css, open_blank_tab, wait }
+import ./reading { has_mark }
 
 pub const canvas = "#gong"
 
@@ -69,6 +70,13 @@ pub const three_fingers = [(-0.31, 0.09), (0.27, -0.17), (-0.23, -0.69)]
 
 pub fn rest_three_fingers(tab: BrowserTab) {
   for (x, y) in three_fingers { tap(tab, x, y) }
+}
+
+pub fn roll_the_starfish(tab: BrowserTab) {
+  tab.click("Roll the mallet")
+  rest_three_fingers(tab)
+  tab.click("Scatter afresh")
+  expect becomes_true(6s, () => has_mark(tab, :starfish))
 }
 
 // Nothing else is as red as the mallet's head. This waits for it to be painted.
