@@ -1,36 +1,10 @@
-import test_tabs { BrowserTab, becomes_true, wait }
-import ./driving { make_sprinkled_heap, open_bare_gong, open_gong, open_quiet_gong, status, tap }
+// What the book's entries show as the gong is played.
+import test_tabs { BrowserTab, wait }
+import ./driving { open_bare_gong, open_gong, tap }
 import ./point { Point }
-import ./reading { bar, crossed_out, entry, glow, has_figure, progress }
+import ./reading { bar, crossed_out, entry, glow }
 
 with test_tabs
-
-test "a figure goes in the book once the grains have drawn it, and stays there" {
-  set_time_limit(2m)
-  tab = open_gong()
-  expect progress(tab) == "0 of 20 drawn, 0 rolled"
-  expect becomes_true(4s, () => tab.is_visible("Star anise is in your book."))
-  expect progress(tab) == "1 of 20 drawn, 0 rolled" and has_figure(tab, :anise)
-  tab.reload()
-  wait(3s)
-  expect progress(tab) == "1 of 20 drawn, 0 rolled"
-  expect tab.stored(:unsent, "figures") == `{"drawn":["anise"]}`
-}
-
-test "nothing is drawn without grains" {
-  tab = open_gong()
-  tab.click("Clear away")
-  wait(4s)
-  expect progress(tab) == "0 of 20 drawn, 0 rolled"
-}
-
-test "the last figure completes the book, and names from another version are ignored" {
-  tab = open_gong()
-  others = Pattern.all.filter(pattern => pattern != :anise).map(pattern => pattern.name)
-  tab.store(:unsent, "figures", `{"drawn":["trifle","` + others.join(`","`) + `"]}`)
-  expect progress(tab) == "19 of 20 drawn, 0 rolled"
-  expect becomes_true(4s, () => tab.is_visible("Star anise completes your book. Dinner is served!"))
-}
 
 test "the bars and the crosses follow the bow and the fingers" {
   tab = open_gong()
@@ -82,45 +56,9 @@ test "the onion's entry shows its three rings" {
   expect rings.all(ring => radii.any(radius => radius.is_near(ring, 0.005)))
 }
 
-test "a pattern that sounds too softly to gather the grains doesn't go in the book" {
-  tab = open_bare_gong()
-  tab.click("Scatter afresh")
-  tab.type("Pressure", "5")
-  tab.click("Rub the rim")
-  wait(2s)
-  expect progress(tab) == "0 of 20 drawn, 0 rolled"
-}
-
 test "a finger on the pie's own still line doesn't cross it out, though the bow misses it" {
   tab = open_bare_gong()
   tap(tab, 1.0, 0.0)
   tap(tab, 0.7, 0.003)
   expect crossed_out(tab).has(:bun) and not crossed_out(tab).has(:pie)
-}
-
-test "a heap in an even sprinkling isn't the bun" {
-  set_time_limit(3m)
-  (percent, is_slow, time) = each(("5", false, 20s), ("80", false, 500ms), ("80", true, 500ms))
-  tab = open_bare_gong()
-  make_sprinkled_heap(tab)
-  tab.type("Pressure", percent)
-  if is_slow { tab.press("t") }
-  tap(tab, 1.0, 0.0)
-  wait(time)
-  expect status(tab).contains("Hot cross bun") and progress(tab) == "0 of 20 drawn, 0 rolled"
-}
-
-test "the bun's cross, with the strays that haven't reached it yet, isn't the waffle" {
-  set_time_limit(5m)
-  tab = open_quiet_gong()
-  tab.type("Pressure", "100")
-  tap(tab, 1.0, 0.0)
-  wait(each(5200ms, 5500ms, 5800ms, 6200ms))
-  tab.type("Pressure", "5")
-  wait(1s)
-  tap(tab, -0.52, 0.08)
-  tap(tab, 0.259, -0.966)
-  expect status(tab).starts_with("Rubbing at half past 12 with 1 finger down: Waffle")
-  wait(5s)
-  expect progress(tab) == "1 of 20 drawn, 0 rolled" and has_figure(tab, :bun)
 }

@@ -1,8 +1,8 @@
-// Earning marks, and keeping them.
+// Earning figures and marks, and the messages that announce them.
 import test_tabs { BrowserTab, becomes_true, css, wait }
 import ./driving {
-  make_sprinkled_heap, open_bare_gong, open_gong, rest_three_fingers, roll_the_starfish, status,
-  tap, three_fingers,
+  make_sprinkled_heap, open_bare_gong, open_gong, open_quiet_gong, rest_three_fingers,
+  roll_the_starfish, status, tap, three_fingers,
 }
 import ./reading { has_figure, has_mark, progress }
 
@@ -14,6 +14,69 @@ fn messages(tab: BrowserTab, words: Str) -> Int { tab.count(css(".toast"), showi
 fn the_others() -> Text {
   others = Pattern.all.filter(pattern => pattern != :starfish).map(pattern => pattern.name)
   `["` + others.join(`","`) + `"]`
+}
+
+test "a figure goes in the book once the grains have drawn it, and stays there" {
+  set_time_limit(2m)
+  tab = open_gong()
+  expect progress(tab) == "0 of 20 drawn, 0 rolled"
+  expect becomes_true(4s, () => tab.is_visible("Star anise is in your book."))
+  expect progress(tab) == "1 of 20 drawn, 0 rolled" and has_figure(tab, :anise)
+  tab.reload()
+  wait(3s)
+  expect progress(tab) == "1 of 20 drawn, 0 rolled"
+  expect tab.stored(:unsent, "figures") == `{"drawn":["anise"]}`
+}
+
+test "nothing is drawn without grains" {
+  tab = open_gong()
+  tab.click("Clear away")
+  wait(4s)
+  expect progress(tab) == "0 of 20 drawn, 0 rolled"
+}
+
+test "a pattern that sounds too softly to gather the grains doesn't go in the book" {
+  tab = open_bare_gong()
+  tab.click("Scatter afresh")
+  tab.type("Pressure", "5")
+  tab.click("Rub the rim")
+  wait(2s)
+  expect progress(tab) == "0 of 20 drawn, 0 rolled"
+}
+
+test "a heap in an even sprinkling isn't the bun" {
+  set_time_limit(3m)
+  (percent, is_slow, time) = each(("5", false, 20s), ("80", false, 500ms), ("80", true, 500ms))
+  tab = open_bare_gong()
+  make_sprinkled_heap(tab)
+  tab.type("Pressure", percent)
+  if is_slow { tab.press("t") }
+  tap(tab, 1.0, 0.0)
+  wait(time)
+  expect status(tab).contains("Hot cross bun") and progress(tab) == "0 of 20 drawn, 0 rolled"
+}
+
+test "the bun's cross, with the strays that haven't reached it yet, isn't the waffle" {
+  set_time_limit(5m)
+  tab = open_quiet_gong()
+  tab.type("Pressure", "100")
+  tap(tab, 1.0, 0.0)
+  wait(each(5200ms, 5500ms, 5800ms, 6200ms))
+  tab.type("Pressure", "5")
+  wait(1s)
+  tap(tab, -0.52, 0.08)
+  tap(tab, 0.259, -0.966)
+  expect status(tab).starts_with("Rubbing at half past 12 with 1 finger down: Waffle")
+  wait(5s)
+  expect progress(tab) == "1 of 20 drawn, 0 rolled" and has_figure(tab, :bun)
+}
+
+test "the last figure completes the book, and names from another version are ignored" {
+  tab = open_gong()
+  others = Pattern.all.filter(pattern => pattern != :anise).map(pattern => pattern.name)
+  tab.store(:unsent, "figures", `{"drawn":["trifle","` + others.join(`","`) + `"]}`)
+  expect progress(tab) == "19 of 20 drawn, 0 rolled"
+  expect becomes_true(4s, () => tab.is_visible("Star anise completes your book. Dinner is served!"))
 }
 
 test "two patterns together earn no mark, and the finger that leaves one alone does" {

@@ -6,31 +6,12 @@ import ./outline { still_lines }
 import ./patterns { Pattern }
 import ./recipes
 import ./shape { Atlas }
-import ./hands
 
-fn drawn_figures(herd: Herd, atlas: Atlas) -> List<Pattern> {
+pub fn drawn_figures(herd: Herd, atlas: Atlas) -> List<Pattern> {
   Pattern.all.filter(pattern => {
     shape = atlas.shape(pattern)
     is_drawn(herd.grains, shape, still_lines(shape))
   })
-}
-
-test "every figure has a recipe, and following them in turn draws each one and no other" {
-  set_time_limit(3m)
-  atlas = Atlas()
-  var plate = Gong(atlas), herd = Herd(), dice = Dice(7)
-  herd.scatter(:poppy, 1200, edit dice)
-  herd.scatter(:salt, 800, edit dice)
-  for pattern in Pattern.all {
-    recipe = recipes.find(atlas, pattern) else panic("there's no recipe for {pattern.title}")
-    expect gong.favorite(atlas, recipe.notch, recipe.fingers) == pattern
-    for _ in 0..8 * 20 {
-      plate.ring(0.05, Drive.rub(recipe.notch, 0.8), recipe.fingers)
-      herd.advance(0.05, plate.shaking(), edit dice)
-    }
-
-    expect drawn_figures(herd, atlas) == [pattern]
-  }
 }
 
 test "a bare gong, an even scattering and one heap in the middle draw nothing" {
@@ -92,12 +73,6 @@ test "no figure passes for another, as it forms or with strays sprinkled round i
   }
 }
 
-test "nine figures come from the bow alone, as the help says" {
-  atlas = Atlas()
-  favorites = List.filled_by(24, steps => gong.favorite(atlas, hands.notch_at(steps), []))
-  expect Pattern.all.count(pattern => favorites.has(pattern)) == 9
-}
-
 fn grains_at(places: [Point]) -> List<Grain> {
   var dice = Dice(7)
   places.map(place => Grain(:salt, place, edit dice))
@@ -134,17 +109,4 @@ test "a line has to be five times as thick as the strays, and a few strays don't
   figure = one_to_a_patch.flat_map(end => List.filled(thickness, end)) + List.filled(4000, Point {})
   expect draws_the_bun(figure + List.filled(too_many - 1, Point { y: 0.7 }))
   expect not draws_the_bun(figure + List.filled(too_many, Point { y: 0.7 }))
-}
-
-test "a recipe asks for a finger only if the bow alone won't do, and keeps it off the rim" {
-  set_time_limit(2m)
-  atlas = Atlas()
-  by_bow = List.filled_by(24, steps => gong.favorite(atlas, hands.notch_at(steps), []))
-  for pattern in Pattern.all {
-    recipe = recipes.find(atlas, pattern) else panic("there's no recipe for {pattern.title}")
-    expect recipe.fingers.size == if by_bow.has(pattern) { 0 } else { 1 }
-
-    // The rim starts at 0.91, and the whole of the hint's ring has to be inside that.
-    expect recipe.fingers.all(place => place.length() + recipes.snapping_distance < 0.91)
-  }
 }

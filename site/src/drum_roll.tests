@@ -131,14 +131,6 @@ test "the mallet is seen to drum" {
   expect seen.has(true) and seen.has(false)
 }
 
-test "in slow motion the mallet drums three times in two seconds, and not twelve" {
-  set_time_limit(2m)
-  tab = open_bare_gong()
-  for label in ["Slow motion", "Roll the mallet"] { tab.click(label) }
-  is_up = List.filled_by(21, _ => shows_mallet(tab, 0.38, 0.46))
-  expect List.filled_by(20, i => is_up[i + 1] and not is_up[i]).count(rises => rises) == 3
-}
-
 // Beside the book the caption has room for one line, and a second would fill the stage's width.
 fn is_caption_whole(tab: BrowserTab, width: Int, height: Int) -> Bool {
   (caption, stage) = (tab.bounding_box(css(".caption")), tab.bounding_box(css(".stage")))

@@ -1,8 +1,8 @@
 // The switch for slow motion, and what it does and doesn't slow.
 import test_tabs { BrowserTab, becomes_true, css, wait }
 import ./driving {
-  canvas, open_bare_gong, open_gong, open_quiet_gong, point, pour, rest_three_fingers, status,
-  tally, tap,
+  canvas, open_bare_gong, open_gong, open_quiet_gong, point, pour, rest_three_fingers, shows_mallet,
+  status, tally, tap,
 }
 import ./reading { bar, glow, has_figure, has_mark }
 
@@ -72,6 +72,14 @@ test "in slow motion a roll is captioned at once, its mark comes late, and the m
   expect tab.is_visible("Starfish is rolled.")
   wait(400ms)
   expect not tab.is_visible("Starfish is rolled.")
+}
+
+test "in slow motion the mallet drums three times in two seconds, and not twelve" {
+  set_time_limit(2m)
+  tab = open_bare_gong()
+  for label in ["Slow motion", "Roll the mallet"] { tab.click(label) }
+  is_up = List.filled_by(21, _ => shows_mallet(tab, 0.38, 0.46))
+  expect List.filled_by(20, i => is_up[i + 1] and not is_up[i]).count(rises => rises) == 3
 }
 
 test "in slow motion a jar pours as fast, and half a second's hold still starts a roll" {
