@@ -298,7 +298,7 @@ The page is all in site/src.
 | The grains' rules | `grain`, `herd`, `tools`, with `point` and `dice` |
 | The book's rules | `outline`, `recipes`, `solos`, `discovery`, `nudges` |
 | State and input | `dinner`, `gestures`, `keys`, `collection`, `hint`, `sound`, `speaker` |
-| Views | `app`, `stage`, `controls`, `book`, `options`, `help`, `words` |
+| Views | `app`, `stage`, `controls`, `book`, `options`, `how_it_works`, `words` |
 | Painting | `picture`, `framing` and paint/ |
 
 The page uses Stet's look, icons, dialog, toasts, tooltips and shortcuts, and its tabs for a hint's two

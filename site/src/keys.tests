@@ -43,7 +43,7 @@ test "the arrow keys still work the slider, and Enter still presses a button" {
   expect tally(tab) == [0, 0, 0] and not status(tab).contains("finger")
 }
 
-test "the help lists the keys, and keeps them from the gong while it's open" {
+test "“How it works” lists the keys, and keeps them from the gong while it's open" {
   tab = open_gong()
   tab.click("How it works")
   expect tab.is_visible("Move the bow clockwise") and tab.is_visible("Roll at your aim, or stop")

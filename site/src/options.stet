@@ -1,11 +1,11 @@
 // The switches and buttons that aren't about the gong itself.
 import ./dinner
-import ./help { Help }
+import ./how_it_works { HowItWorks }
 import ./picture
 import ./sound
 
 pub view Options() {
-  var shows_help = false
+  var is_explaining = false
 
   <section class="options" aria-label="Options">
     <div class="spread switches">
@@ -17,9 +17,9 @@ pub view Options() {
     </div>
     <div class="pair">
       <button on.click={picture.save()}>"Save a picture"</button>
-      <button on.click={@shows_help = true}>"How it works"</button>
+      <button on.click={@is_explaining = true}>"How it works"</button>
     </div>
-    if @shows_help { <Help on.close={@shows_help = false}/> }
+    if @is_explaining { <HowItWorks on.close={@is_explaining = false}/> }
   </section>
 }
 

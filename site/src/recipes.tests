@@ -21,7 +21,7 @@ test "every figure has a recipe, and following them in turn draws each one and n
   }
 }
 
-test "nine figures come from the bow alone, as the help says" {
+test "nine figures come from the bow alone, as “How it works” says" {
   atlas = Atlas()
   favorites = List.filled_by(24, steps => gong.favorite(atlas, hands.notch_at(steps), []))
   expect Pattern.all.count(pattern => favorites.has(pattern)) == 9

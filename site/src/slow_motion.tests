@@ -26,7 +26,7 @@ test "slow motion starts off, is flipped by T or its switch, and isn't kept" {
   expect not tab.is_checked("Slow motion")
 }
 
-test "the help explains slow motion, and lists its key" {
+test "“How it works” explains slow motion, and lists its key" {
   tab = open_bare_gong()
   tab.click("How it works")
   expect tab.has_text(css("dialog"), "at a quarter of their speed")

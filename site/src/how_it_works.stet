@@ -3,7 +3,7 @@ import widgets/dialog
 import widgets/shortcuts
 import ./keys
 
-pub view Help(on.close) {
+pub view HowItWorks(on.close) {
   <dialog.Dialog class="help" aria-label="How it works" on.close={on.close()}>
     <div class="spread">
       <h2>"How it works"</h2>
