@@ -1,176 +1,16 @@
 import test_tabs { BrowserTab, becomes_true, css, wait }
 import ./dice { Dice }
 import ./driving {
-  color, make_sprinkled_heap, open_bare_gong, open_gong, open_quiet_gong, point, pour,
-  rest_three_fingers, shows_mallet, status, tally, tap,
+  make_sprinkled_heap, open_bare_gong, open_gong, open_quiet_gong, pour, rest_three_fingers, status,
+  tally, tap,
 }
-import ./hands
+import ./hinting {
+  advice, follow_by_hand, follow_the_rings, reaches_the_book, set_up, start_rolling, watch_them_run,
+}
+import ./patterns { Pattern }
 import ./reading { entry, glow, has_figure, has_mark }
-import ./shape { Atlas }
-import ./solos { Solo }
 
 with test_tabs
-
-test "a hint names the notch, marks it on the rim, and goes once it has been followed" {
-  tab = open_gong()
-  tab.click("Hot cross bun")
-  expect tab.texts(css(".hint p")) == ["Rub at 3 o’clock, with no fingers down."]
-  wait(100ms)
-  expect color(tab, 0.96, 0.05).r < 60
-  tap(tab, 1.0, 0.0)
-  expect tab.texts(css(".hint p")) == ["That’s the one. Watch them run."]
-  wait(3100ms)
-  expect tab.count(css(".hint")) == 0 and color(tab, 0.96, 0.05).r > 120
-}
-
-test "a finger that lands anywhere in the hint's ring brings out the figure" {
-  steps = recipes.find(Atlas(), :cake) else panic("every pattern has a recipe")
-  tab = open_gong()
-  tab.click("Mallet")
-  tab.click("Wedding cake")
-  rim = hands.spot_of(steps.notch)
-  tap(tab, rim.x, rim.y)
-
-  // The first of these would do even if the ring didn't draw it in.
-  (right, down) = each((0.05, -0.04), (-0.05, 0.04))
-  tap(tab, steps.fingers[0].x + right, steps.fingers[0].y + down)
-  expect status(tab).ends_with("with 1 finger down: Wedding cake, 841 Hz")
-}
-
-test "setting a figure up replaces the fingers, and starts a lifted bow" {
-  set_time_limit(2m)
-  tab = open_gong()
-  tap(tab, 0.2, 0.5)
-  tap(tab, -0.4, 0.1)
-  tab.click("Lift the bow")
-  tab.click("Waffle")
-  tab.click("Set it up for me")
-  expect status(tab).ends_with("with 1 finger down: Waffle, 448 Hz")
-  expect becomes_true(6s, () => tab.is_visible("Waffle is in your book."))
-}
-
-test "asking again puts a hint away" {
-  tab = open_gong()
-  tab.click("Onion")
-  expect tab.count(css(".hint")) == 1
-  tab.click("Onion")
-  expect tab.count(css(".hint")) == 0
-}
-
-test "a hint's rings are painted where the recipe puts the bow and the finger" {
-  steps = recipes.find(Atlas(), :cake) else panic("every pattern has a recipe")
-  tab = open_bare_gong()
-  tab.click("Wedding cake")
-  wait(100ms)
-
-  // A ring is filled with dark green, which shows just above its label.
-  for place in [hands.spot_of(steps.notch), steps.fingers[0]] {
-    pixel = color(tab, place.x, place.y - 0.05)
-    expect pixel.r < 60 and pixel.a > 200 and pixel.g > 30
-  }
-}
-
-test "a hint isn't met while the fingers all but choke its figure" {
-  set_time_limit(2m)
-  tab = open_bare_gong()
-  tab.click("Scatter afresh")
-  tab.click("Rub the rim")
-  tap(tab, 0.3, 0.3)
-  tap(tab, 0.1, -0.3)
-  tab.click("Hot cross bun")
-  expect status(tab).ends_with("Hot cross bun, nearly choked")
-  expect tab.texts(css(".hint p")) == ["Rub at 3 o’clock, with no fingers down."]
-  wait(3100ms)
-  tab.click("Set it up for me")
-  expect tab.texts(css(".hint p")) == ["That’s the one. Watch them run."]
-}
-
-test "a finger that's in the ring before the hint is asked for brings out the figure too" {
-  steps = recipes.find(Atlas(), :cake) else panic("every pattern has a recipe")
-  tab = open_bare_gong()
-  rim = hands.spot_of(steps.notch)
-  tap(tab, rim.x, rim.y)
-  tap(tab, steps.fingers[0].x - 0.05, steps.fingers[0].y + 0.04)
-  expect not status(tab).contains("Wedding cake")
-  tab.click("Wedding cake")
-  expect status(tab).ends_with("with 1 finger down: Wedding cake, 841 Hz")
-}
-
-fn advice(tab: BrowserTab) -> Text { tab.texts(css(".hint p")).join("") }
-
-fn pressure(tab: BrowserTab) -> Text { tab.texts(css("output")).join("") }
-
-fn set_up(tab: BrowserTab, pattern: Pattern) {
-  tab.click(entry(pattern))
-  tab.click("Set it up for me")
-}
-
-fn follow_by_hand(tab: BrowserTab, pattern: Pattern) {
-  steps = recipes.find(Atlas(), pattern) else panic("every pattern has a recipe")
-  for place in steps.fingers + [hands.spot_of(steps.notch)] { tap(tab, place.x, place.y) }
-}
-
-fn reaches_the_book(tab: BrowserTab, pattern: Pattern) -> Bool {
-  becomes_true(20s, () => has_figure(tab, pattern))
-}
-
-test "below half pressure, a hint stays up, and it and the caption say to press harder" {
-  set_time_limit(2m)
-  tab = open_gong()
-  tab.type("Pressure", "30")
-  tab.click("Hot cross bun")
-  tap(tab, 1.0, 0.0)
-  for percent in ["30", "45"] {
-    tab.type("Pressure", percent)
-    wait(5s)
-    expect advice(tab) == "Rub at 3 o’clock, with no fingers down. Press harder."
-    expect tab.is_enabled("Set it up for me")
-    expect status(tab)
-      == "Rubbing at 3 o’clock: Hot cross bun, 111 Hz. Press harder for sharper lines."
-  }
-
-  tab.type("Pressure", "50")
-  expect advice(tab) == "That’s the one. Watch them run."
-  expect status(tab) == "Rubbing at 3 o’clock: Hot cross bun, 111 Hz"
-}
-
-test "setting a figure up on a bare gong pours a helping, and presses hard enough" {
-  set_time_limit(2m)
-  (before, ending, after) = each(
-    ("30", "ring. Press harder. Pour more grains.", "80%"),
-    ("60", "ring. Pour more grains.", "80%"),
-    ("100", "ring. Pour more grains.", "100%"),
-  )
-  tab = open_gong()
-  tab.type("Pressure", before)
-  tab.click("Clear away")
-  tab.click("Waffle")
-  expect advice(tab).ends_with(ending)
-  tab.click("Set it up for me")
-  expect pressure(tab) == after and tally(tab)[2] == 10_024
-  expect reaches_the_book(tab, :waffle)
-}
-
-test "setting a figure up counts the grains that have been poured already" {
-  set_time_limit(2m)
-  tab = open_bare_gong()
-  pour(tab, "Pepper", 90, 0.0, 0.0)
-  set_up(tab, :onion)
-  expect tally(tab) == [10_090, 0, 10_090]
-}
-
-test "setting a figure up scatters a heap, and the herd then runs from that figure to the next" {
-  set_time_limit(2m)
-  tab = open_bare_gong()
-  pour(tab, "Poppy", 50, 0.3, 0.2)
-  expect tally(tab) == [4000, 0, 4000]
-  set_up(tab, :cake)
-  expect reaches_the_book(tab, :cake)
-  spilled = tally(tab)[1]
-  set_up(tab, :waffle)
-  expect tally(tab)[1] >= spilled > 0 and tally(tab)[2] == 4000
-  expect reaches_the_book(tab, :waffle)
-}
 
 test "the bun that's set up on a heap in an even sprinkling is in the book within 20 seconds" {
   set_time_limit(3m)
@@ -179,31 +19,6 @@ test "the bun that's set up on a heap in an even sprinkling is in the book withi
   if each(false, true) { tab.press("t") }
   set_up(tab, :bun)
   expect reaches_the_book(tab, :bun)
-}
-
-test "a hint needs 2,000 grains on the gong, and spilled ones don't count" {
-  set_time_limit(2m)
-  tab = open_bare_gong()
-  pour(tab, "Poppy", 23, 0.0, 0.0)
-  pour(tab, "Pepper", 79, 0.0, 0.0)
-  tab.click("Poppy")
-  point(tab, 0.0, 0.0)
-  tab.pointer_down()
-  point(tab, 0.0, 1.15)
-  wait(120ms)
-  tab.pointer_up()
-  tab.click("Hot cross bun")
-  tap(tab, 1.0, 0.0)
-  expect tally(tab) == [1999, 160, 2159]
-  expect advice(tab) == "Rub at 3 o’clock, with no fingers down. Pour more grains."
-  if each(true, false) {
-    pour(tab, "Pepper", 1, 0.0, 0.0)
-  } else {
-    tab.click("Set it up for me")
-    expect tally(tab) == [10_079, 0, 10_079]
-  }
-
-  expect advice(tab) == "That’s the one. Watch them run."
 }
 
 test "a figure that's set up is drawn even if the herd crept to it from the bun" {
@@ -287,144 +102,6 @@ test "a figure that has reached the book isn't knocked" {
   set_up(tab, :anise)
   expect not becomes_true(7s, () => is_knocked(tab))
   expect has_figure(tab, :anise)
-}
-
-test "neither a pour that has been scattered nor an empty jar makes setting up scatter again" {
-  set_time_limit(2m)
-  tab = open_gong()
-  pour(tab, "Pepper", 66, 0.0, 0.0)
-  tab.click("Scatter afresh")
-  tap(tab, 0.0, 0.0)
-  expect tab.count(css(".toast"), showing: "That jar is empty.") == 1
-  tap(tab, 1.0, 0.0)
-  wait(1s)
-  before = tally(tab)
-  set_up(tab, :waffle)
-  expect tally(tab) == before and before[1] > 0
-}
-
-const how_to_roll =
-  "Roll the mallet, and rest fingers on or near the lines until nothing else sounds."
-
-fn solo_of(pattern: Pattern) -> Solo {
-  solos.find(Atlas(), pattern) else panic("every pattern has a solo")
-}
-
-fn open_side(tab: BrowserTab) -> Text { tab.texts(css("[role=tab][aria-selected=true]")).join("") }
-
-fn shows_ring(tab: BrowserTab, place: Point) -> Bool {
-  wait(100ms)
-  [-0.05, 0.05].all(down => {
-    pixel = color(tab, place.x, place.y + down)
-    pixel.r < 60 and pixel.a > 200 and pixel.g > pixel.r
-  })
-}
-
-fn start_rolling(tab: BrowserTab, pattern: Pattern) {
-  for target in [entry(pattern), "Roll it", "Start the roll"] { tab.click(target) }
-}
-
-// Asks for every ring, and then taps in each, off its middle.
-fn follow_the_rings(tab: BrowserTab, pattern: Pattern) {
-  places = solo_of(pattern).fingers
-  for _ in places { tab.click("Show me a finger") }
-  expect tab.is_disabled("Show me a finger")
-  for place in places { tap(tab, place.x + 0.05, place.y - 0.05) }
-}
-
-test "a hint opens on Roll it only during a roll, and that side traces the lines with no ring" {
-  set_time_limit(2m)
-  steps = recipes.find(Atlas(), :bun) else panic("every pattern has a recipe")
-  tab = open_bare_gong()
-  tab.click("Scatter afresh")
-  tab.click("Onion")
-  expect open_side(tab) == "Rub it"
-  tab.click("Roll the mallet")
-  expect open_side(tab) == "Rub it"
-  tab.click("Hot cross bun")
-  expect open_side(tab) == "Roll it" and advice(tab) == how_to_roll
-  tab.click("Clear away")
-  expect not shows_ring(tab, hands.spot_of(steps.notch))
-    and not shows_ring(tab, solo_of(:bun).fingers[0])
-  expect color(tab, -0.4, -0.4).b > 110 and color(tab, -0.4, 0.0).b < 110
-  tab.click("Rub it")
-  expect shows_ring(tab, hands.spot_of(steps.notch)) and advice(tab).starts_with("Rub at 3")
-  for label in ["Roll it", "Stop the roll", "Onion"] { tab.click(label) }
-  expect open_side(tab) == "Rub it"
-}
-
-test "starting the roll provides pressure and grains, and lifts the fingers but places none" {
-  set_time_limit(2m)
-  steps = solo_of(:bun)
-  tab = open_gong()
-  tap(tab, 0.3, 0.3)
-  tab.type("Pressure", "30")
-  for label in ["Clear away", "Hot cross bun", "Roll it"] { tab.click(label) }
-  expect advice(tab) == "{how_to_roll} Press harder. Pour more grains."
-  tab.click("Start the roll")
-  expect pressure(tab) == "80%" and tally(tab)[2] == 10_024 and tab.is_disabled("Lift fingers")
-  expect shows_mallet(tab, steps.spot.x, steps.spot.y) and not shows_ring(tab, steps.fingers[0])
-  expect advice(tab) == how_to_roll and tab.is_focused("Show me a finger")
-  follow_the_rings(tab, :bun)
-  expect status(tab).ends_with("Hot cross bun alone, 111 Hz")
-  expect advice(tab) == "That’s the one. Watch them run."
-  wait(3100ms)
-  expect tab.count(css(".hint")) == 0 and tab.is_visible("Stop the roll")
-}
-
-test "each press shows one more ring, and the rings go when the roll leaves its place" {
-  set_time_limit(3m)
-  [first, second] = solo_of(:onion).fingers else panic("the onion takes two fingers")
-  tab = open_bare_gong()
-  start_rolling(tab, :onion)
-  tab.click("Clear away")
-  tab.click("Show me a finger")
-  expect shows_ring(tab, first) and not shows_ring(tab, second)
-  tab.click("Show me a finger")
-  expect shows_ring(tab, first) and shows_ring(tab, second) and tab.is_disabled("Show me a finger")
-  expect tab.is_disabled("Lift fingers")
-  for key in each(["r"], ["r", "r"], ["b"]) { tab.press(key) }
-  expect not shows_ring(tab, first)
-  tab.click("Start the roll")
-  tab.click("Clear away")
-  expect not shows_ring(tab, first) and tab.is_enabled("Show me a finger")
-}
-
-test "a ring draws in a finger that was there first, and puts the mallet down" {
-  set_time_limit(2m)
-  place = solo_of(:cake).fingers[0]
-  tab = open_bare_gong()
-  start_rolling(tab, :cake)
-  tap(tab, place.x - 0.06, place.y - 0.03)
-  expect not status(tab).contains("Wedding cake alone")
-  tab.click("Mallet")
-  tab.click("Show me a finger")
-  expect status(tab).ends_with("Wedding cake alone, 841 Hz")
-  expect tab.texts(css(".tools [aria-pressed='true']")) == ["Finger"]
-}
-
-test "a rolling hint is met anywhere, but only by a clear solo with pressure and grains" {
-  set_time_limit(2m)
-  met = "That’s the one. Watch them run."
-  tab = open_bare_gong()
-  rest_three_fingers(tab)
-  tap(tab, 0.966, 0.259)
-  for label in ["Scatter afresh", "Starfish", "Roll it"] { tab.click(label) }
-  expect status(tab).ends_with("Starfish, 298 Hz") and advice(tab) == how_to_roll
-  tab.click("Roll the mallet")
-  expect advice(tab) == met and tab.is_disabled("Start the roll")
-  tab.type("Pressure", "45")
-  expect advice(tab) == "{how_to_roll} Press harder."
-  tab.type("Pressure", "50")
-  for (x, y) in [(0.5, -0.388), (-0.23, -0.69)] {
-    tap(tab, x, y)
-    expect advice(tab) == how_to_roll
-    tap(tab, x, y)
-    expect advice(tab) == met
-  }
-
-  tab.click("Clear away")
-  expect advice(tab) == "{how_to_roll} Pour more grains."
 }
 
 test "following each rolling hint in turn earns every mark, each within 20 seconds" {
@@ -525,7 +202,7 @@ test "a heap of salt under the bun, which is the slowest to draw, has its mark w
   tab.click("Clear away")
   pour(tab, "Salt", 40, 0.3, 0.2)
   follow_the_rings(tab, :bun)
-  expect advice(tab) == "That’s the one. Watch them run."
+  expect advice(tab) == watch_them_run
   expect becomes_true(20s, () => has_mark(tab, :bun))
 }
 
@@ -537,7 +214,7 @@ fn open_faint_solo(percent: Str, is_all_salt: Bool) -> BrowserTab {
   tab.type("Pressure", percent)
   tap(tab, 0.5, 0.404)
   follow_the_rings(tab, :bun)
-  expect advice(tab) == "That’s the one. Watch them run."
+  expect advice(tab) == watch_them_run
   tab
 }
 
@@ -627,7 +304,7 @@ test "in slow motion a heap of salt has its mark within 20 seconds, under the sl
   tab.click("Clear away")
   pour(tab, "Salt", 40, 0.3, 0.2)
   follow_the_rings(tab, pattern)
-  expect advice(tab) == "That’s the one. Watch them run."
+  expect advice(tab) == watch_them_run
   expect becomes_true(20s, () => has_mark(tab, pattern))
 }
 
