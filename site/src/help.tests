@@ -1,8 +1,11 @@
-import test_tabs { BrowserTab, becomes_true, css, wait }
+import test_tabs { becomes_true, css, wait }
 import ./dice { Dice }
 import ./driving {
-  make_sprinkled_heap, open_bare_gong, open_gong, open_quiet_gong, pour, rest_three_fingers, status,
-  tally, tap,
+  make_sprinkled_heap, open_bare_gong, open_gong, open_quiet_gong, pour, status, tally, tap,
+}
+import ./help_scenes {
+  Grains, Speed, Whim, indulge, is_knocked, is_undisturbed, open_faint_solo, open_starfish_heap,
+  open_stuck_roll, open_stuck_rub,
 }
 import ./hinting {
   advice, follow_by_hand, follow_the_rings, reaches_the_book, set_up, start_rolling, watch_them_run,
@@ -58,20 +61,9 @@ test "every figure that's set up is in the book within 20 seconds, from a small,
   }
 }
 
-// At two frames a second the gong runs at a tenth of its speed, so the bun isn't drawn in time.
-fn open_stuck_gong() -> BrowserTab {
-  tab = open_bare_gong()
-  tab.set_frame_rate(2)
-  set_up(tab, :bun)
-  tab
-}
-
-// The onion moves at the middle, and the bun's notch doesn't drive it.
-fn is_knocked(tab: BrowserTab) -> Bool { glow(tab, :onion) > 0.1 }
-
 test "a figure that's stuck is knocked after 6 seconds, and scattered only after 15" {
   set_time_limit(2m)
-  tab = open_stuck_gong()
+  tab = open_stuck_rub()
   expect not becomes_true(5900ms, () => is_knocked(tab))
   expect becomes_true(1s, () => is_knocked(tab))
   expect not becomes_true(8900ms, () => tally(tab)[1] == 0)
@@ -80,7 +72,7 @@ test "a figure that's stuck is knocked after 6 seconds, and scattered only after
 
 test "once the guest has taken over, a figure that was set up is neither knocked nor scattered" {
   set_time_limit(3m)
-  tab = open_stuck_gong()
+  tab = open_stuck_rub()
   wait(2s)
   match each("bow", "notch", "pressure", "finger", "jar", "clear") {
     "bow" => tab.click("Lift the bow")
@@ -91,9 +83,8 @@ test "once the guest has taken over, a figure that was set up is neither knocked
     else => tab.click("Clear away")
   }
 
-  before = tally(tab)
-  expect not becomes_true(20s, () => is_knocked(tab) or tally(tab)[1] < before[1])
-  expect tally(tab)[2] == before[2]
+  poured = tally(tab)[2]
+  expect is_undisturbed(tab, 20s) and tally(tab)[2] == poured
 }
 
 test "a figure that has reached the book isn't knocked" {
@@ -118,17 +109,6 @@ test "following each rolling hint in turn earns every mark, each within 20 secon
   }
 
   expect tab.is_visible("Wedding cake completes your marks. Encore!") and tally(tab)[2] == 10_024
-}
-
-// The bun is in the book already, so only its mark is missing. This is as slow as the stuck rub.
-fn open_stuck_roll() -> BrowserTab {
-  tab = open_bare_gong()
-  tab.store(:unsent, "figures", `{"drawn":["bun"]}`)
-  tab.set_frame_rate(2)
-  start_rolling(tab, :bun)
-  wait(4s)
-  follow_the_rings(tab, :bun)
-  tab
 }
 
 test "a mark that's stuck is knocked 6 seconds after its hint is met, and scattered after 15" {
@@ -163,8 +143,7 @@ test "once the guest has taken over, a mark is neither knocked nor scattered for
     else => tap(tab, 0.4, 0.4)
   }
 
-  spilled = tally(tab)[1]
-  expect not becomes_true(20s, () => is_knocked(tab) or tally(tab)[1] < spilled)
+  expect is_undisturbed(tab, 20s)
 }
 
 test "a roll is knocked neither before its hint is met, nor once it has its mark" {
@@ -176,21 +155,9 @@ test "a roll is knocked neither before its hint is met, nor once it has its mark
   expect not becomes_true(7s, () => is_knocked(tab)) and has_mark(tab, :anise)
 }
 
-// The hint has just been met, and only a scattering can get this heap its mark.
-fn open_starfish_heap(percent: Str, is_slow: Bool) -> BrowserTab {
-  tab = open_bare_gong()
-  pour(tab, "Poppy", 30, 0.3, 0.2)
-  tab.type("Pressure", percent)
-  if is_slow { tab.press("t") }
-  tab.click("Roll the mallet")
-  tab.click("Starfish")
-  rest_three_fingers(tab)
-  tab
-}
-
 test "a hint that's met by hand sees its mark through from a heap" {
   set_time_limit(3m)
-  tab = open_starfish_heap("80", false)
+  tab = open_starfish_heap("80", :full_speed)
   expect not becomes_true(15s, () => has_mark(tab, :starfish))
   expect becomes_true(5s, () => has_mark(tab, :starfish))
 }
@@ -206,21 +173,9 @@ test "a heap of salt under the bun, which is the slowest to draw, has its mark w
   expect becomes_true(20s, () => has_mark(tab, :bun))
 }
 
-// The extra finger leaves the bun a favor just over 0.1, so it gets about half of the pressure.
-fn open_faint_solo(percent: Str, is_all_salt: Bool) -> BrowserTab {
-  tab = open_bare_gong()
-  if is_all_salt { pour(tab, "Salt", 40, 0.0, 0.0) }
-  start_rolling(tab, :bun)
-  tab.type("Pressure", percent)
-  tap(tab, 0.5, 0.404)
-  follow_the_rings(tab, :bun)
-  expect advice(tab) == watch_them_run
-  tab
-}
-
 test "a faint solo has its mark within 20 seconds, and is urged on only while that's overdue" {
   set_time_limit(3m)
-  tab = open_faint_solo("80", each(false, true))
+  tab = open_faint_solo("80", each(Grains.all))
   wait(5900ms)
   expect glow(tab, :bun) == 0.4
   expect becomes_true(14s, () => has_mark(tab, :bun))
@@ -231,24 +186,12 @@ test "a faint solo has its mark within 20 seconds, and is urged on only while th
 test "a faint solo isn't urged on below 80%, or once the guest has taken over" {
   set_time_limit(3m)
   is_firm = each(false, true)
-  tab = open_faint_solo(if is_firm { "80" } else { "75" }, true)
+  tab = open_faint_solo(if is_firm { "80" } else { "75" }, :salt_alone)
   wait(7s)
   expect glow(tab, :bun) == if is_firm { 0.8 } else { 0.4 }
   for percent in ["75", "100"] { tab.type("Pressure", percent) }
   wait(1s)
   expect glow(tab, :bun) == 0.5
-}
-
-// Whether the book gets this entry with no knock, and no scattering to put spilled grains back.
-fn is_left_to_run(tab: BrowserTab, label: Str, within: Duration) -> Bool {
-  var spilled = 0, is_disturbed = false
-  is_drawn = becomes_true(within, () => {
-    is_disturbed = is_disturbed or is_knocked(tab) or tally(tab)[1] < spilled
-    spilled = tally(tab)[1]
-    tab.count(label) == 1
-  })
-
-  is_drawn and not is_disturbed
 }
 
 test "in slow motion the slowest figures are left to run, and are in the book within 20 seconds" {
@@ -262,7 +205,8 @@ test "in slow motion the slowest figures are left to run, and are in the book wi
   expect tab.count(css(".hint")) == 1
   wait(200ms)
   expect tab.count(css(".hint")) == 0 and not has_figure(tab, pattern)
-  expect is_left_to_run(tab, "{pattern.title}, drawn", within: 16_900ms)
+  expect is_undisturbed(tab, 16_900ms, stop_at: () => has_figure(tab, pattern))
+  expect has_figure(tab, pattern)
 }
 
 test "a figure isn't knocked for time that it lost to slow motion, however that's flipped" {
@@ -274,7 +218,8 @@ test "a figure isn't knocked for time that it lost to slow motion, however that'
   set_up(tab, :bun)
   wait(flip_at)
   tab.press("t")
-  expect is_left_to_run(tab, "Hot cross bun, drawn", within: 20s - flip_at)
+  expect is_undisturbed(tab, 20s - flip_at, stop_at: () => has_figure(tab, :bun))
+  expect has_figure(tab, :bun)
 }
 
 test "in slow motion a herd that's stuck is scattered after 12 seconds, and has drawn it by 20" {
@@ -310,9 +255,9 @@ test "in slow motion a heap of salt has its mark within 20 seconds, under the sl
 
 test "in slow motion a faint solo has its mark within 20 seconds" {
   set_time_limit(3m)
-  tab = open_faint_solo("80", true)
+  tab = open_faint_solo("80", :salt_alone)
   tab.press("t")
-  expect is_left_to_run(tab, "Hot cross bun, drawn and rolled", within: 20s)
+  expect is_undisturbed(tab, 20s, stop_at: () => has_mark(tab, :bun)) and has_mark(tab, :bun)
 }
 
 test "in slow motion a light roll's first knock comes after 24 seconds" {
@@ -328,18 +273,9 @@ test "in slow motion a light roll's first knock comes after 24 seconds" {
   expect becomes_true(1s, () => is_knocked(tab))
 }
 
-// Whether the gong goes this long with no knock, and no scattering to put spilled grains back.
-fn is_undisturbed(tab: BrowserTab, time: Duration) -> Bool {
-  var spilled = 0
-  not becomes_true(time, () => {
-    before = replace(edit spilled, tally(tab)[1])
-    is_knocked(tab) or spilled < before
-  })
-}
-
 test "a roll that's stopped and started again gets no knock and no scattering" {
   set_time_limit(3m)
-  tab = open_starfish_heap("80", true)
+  tab = open_starfish_heap("80", :slow_motion)
   wait(3500ms)
   tab.click("Stop the roll")
   wait(2s)
@@ -360,21 +296,9 @@ test "the bun gets no knock after its bow is lifted and put back, or its grains 
   expect is_undisturbed(tab, 15s)
 }
 
-type Whim = key(Text) | pressure | finger | grains
-
-// Takes over, and at once leaves the gong as it was.
-fn indulge(tab: BrowserTab, whim: Whim) {
-  match whim {
-    :key(keys) => for key in keys.words() { tab.press(key) }
-    :pressure => for percent in ["75", "80"] { tab.type("Pressure", percent) }
-    :finger => for _ in 0..2 { tap(tab, 0.4, -0.4) }
-    :grains => for label in ["Clear away", "Scatter afresh"] { tab.click(label) }
-  }
-}
-
 test "a change that lasts no time at all calls off a figure's help, until it's set up again" {
   set_time_limit(5m)
-  tab = open_stuck_gong()
+  tab = open_stuck_rub()
   wait(4s)
   before = (status(tab), tally(tab)[2])
   indulge(tab, each(Whim.key("b b"), :key("] ["), :key("r b"), :pressure, :finger, :grains))
@@ -400,7 +324,7 @@ test "a change that lasts no time at all calls off a mark's help, unless its hin
 
 test "a faint solo isn't urged on again after a change that lasts no time at all" {
   set_time_limit(3m)
-  tab = open_faint_solo("80", true)
+  tab = open_faint_solo("80", :salt_alone)
   wait(7s)
   expect glow(tab, :bun) == 0.8
   indulge(tab, :pressure)
@@ -410,7 +334,7 @@ test "a faint solo isn't urged on again after a change that lasts no time at all
 
 test "after two seconds of slow motion there's no knock, and the mark comes within 20 seconds" {
   set_time_limit(3m)
-  tab = open_starfish_heap("80", false)
+  tab = open_starfish_heap("80", :full_speed)
   for time in [500ms, 2s] {
     wait(time)
     tab.press("t")
@@ -422,8 +346,8 @@ test "after two seconds of slow motion there's no knock, and the mark comes with
 
 test "a light roll's first knock follows a flip of slow motion, either way" {
   set_time_limit(3m)
-  (starts_slow, due) = each((true, 6150ms), (false, 23_400ms))
-  tab = open_starfish_heap("75", starts_slow)
+  (speed, due) = each((Speed.slow_motion, 6150ms), (Speed.full_speed, 23_400ms))
+  tab = open_starfish_heap("75", speed)
   wait(200ms)
   tab.press("t")
   expect is_undisturbed(tab, due - 250ms) and becomes_true(200ms, () => is_knocked(tab))
@@ -431,7 +355,7 @@ test "a light roll's first knock follows a flip of slow motion, either way" {
 
 test "a spell of slow motion that lasts no time at all stops the knocks, whenever it comes" {
   set_time_limit(5m)
-  tab = if each(false, true) { open_stuck_roll() } else { open_stuck_gong() }
+  tab = if each(false, true) { open_stuck_roll() } else { open_stuck_rub() }
   expect is_undisturbed(tab, each(0s, 4s, 5950ms))
   indulge(tab, :key("t t"))
   expect is_undisturbed(tab, 7s)
@@ -439,7 +363,7 @@ test "a spell of slow motion that lasts no time at all stops the knocks, wheneve
 
 test "a spell of slow motion before a figure is set up doesn't stop its knocks" {
   set_time_limit(2m)
-  tab = open_stuck_gong()
+  tab = open_stuck_rub()
   indulge(tab, :key("t t b"))
   tab.click("Set it up for me")
   expect is_undisturbed(tab, 5900ms) and becomes_true(1s, () => is_knocked(tab))
@@ -466,7 +390,7 @@ test "below 80%, slow motion counts a quarter toward the wait, however it's flip
 test "pressing harder on a faint solo doesn't cost its mark" {
   set_time_limit(5m)
   (is_slow, raised_at) = each((true, 5s), (false, 4s), (false, 6500ms))
-  tab = open_faint_solo("80", true)
+  tab = open_faint_solo("80", :salt_alone)
   if is_slow { tab.press("t") }
   wait(raised_at)
   tab.type("Pressure", "100")
@@ -492,7 +416,7 @@ test "raising a firm pressure puts off no knock, and any other change of it is t
 
 test "raising the pressure puts off no knock while the hint is still open, on either side" {
   set_time_limit(3m)
-  tab = if each(false, true) { open_stuck_roll() } else { open_stuck_gong() }
+  tab = if each(false, true) { open_stuck_roll() } else { open_stuck_rub() }
   wait(2s)
   tab.type("Pressure", "90")
   expect is_undisturbed(tab, 3900ms) and becomes_true(1s, () => is_knocked(tab))
@@ -500,7 +424,7 @@ test "raising the pressure puts off no knock while the hint is still open, on ei
 
 test "a roll that's being urged on stays so at a higher pressure, until that's lowered" {
   set_time_limit(3m)
-  tab = open_faint_solo("80", true)
+  tab = open_faint_solo("80", :salt_alone)
   tab.press("t")
   wait(3100ms)
   if each(false, true) { tab.click("Hot cross bun") }
