@@ -1,6 +1,6 @@
 // What the book's entries show as the gong is played.
-import test_tabs { BrowserTab, wait }
-import ./driving { open_bare_gong, open_gong, tap }
+import test_tabs { BrowserTab, css, wait }
+import ./driving { open_bare_gong, open_gong, open_quiet_gong, tap }
 import ./point { Point }
 import ./reading { bar, crossed_out, entry, glow }
 
@@ -61,4 +61,17 @@ test "a finger on the pie's own still line doesn't cross it out, though the bow 
   tap(tab, 1.0, 0.0)
   tap(tab, 0.7, 0.003)
   expect crossed_out(tab).has(:bun) and not crossed_out(tab).has(:pie)
+}
+
+test "the words under the book are about the roll for as long as it lasts" {
+  tab = open_quiet_gong()
+  at_first = tab.texts(css(".book .advice"))
+  expect at_first[0].starts_with(
+    "A bar shows how much your rub favors that pattern, and the longest wins."
+  )
+  tab.click("Roll the mallet")
+  expect tab.texts(css(".book .advice"))[0]
+    .starts_with("A bar shows how much your roll favors that pattern. Leave just one for its mark.")
+  tab.click("Stop the roll")
+  expect tab.texts(css(".book .advice")) == at_first
 }

@@ -2,11 +2,11 @@
 import test_tabs { becomes_true, wait }
 import ./driving { open_quiet_gong, pour, status, tally, tap }
 import ./help_scenes {
-  Whim, indulge, is_knocked, is_undisturbed, open_faint_solo, open_starfish_heap, open_stuck_roll,
-  open_stuck_rub,
+  Whim, indulge, is_knocked, is_undisturbed, nudges_seen, open_faint_solo, open_starfish_heap,
+  open_stuck_roll, open_stuck_rub, open_weak_roll,
 }
-import ./hinting { set_up }
-import ./reading { glow, has_mark }
+import ./hinting { advice, set_up, watch_them_run }
+import ./reading { entry, glow, has_mark }
 
 with test_tabs
 
@@ -155,4 +155,43 @@ test "a roll that's being urged on stays so at a higher pressure, until that's l
     wait(2s)
     expect glow(tab, :bun) == level
   }
+}
+
+test "picking a tool, asking for another hint and scattering afresh aren't taking over" {
+  set_time_limit(3m)
+  tab = open_weak_roll(:full_speed)
+  wait(4s)
+  for label in ["Mallet", "Doily", "Put away", "Scatter afresh"] { tab.click(label) }
+
+  // These count from 4 seconds in.
+  expect nudges_seen(tab, 12s) == ["knock at 2", "knock at 5", "knock at 8", "scattering at 11"]
+}
+
+test "with its hint open, a help that's over starts again at a lower pressure, but not a higher" {
+  set_time_limit(3m)
+  (percent, restarts) = each(("85", true), ("95", false))
+  tab = open_stuck_roll()
+  tab.type("Pressure", "90")
+
+  // At this frame rate, the scattering comes at 17 seconds.
+  wait(15s)
+  tab.click(entry(:bun))
+  expect becomes_true(2500ms, () => tally(tab)[1] == 0) and advice(tab) == watch_them_run
+  tab.type("Pressure", percent)
+  wait(5900ms)
+  expect not is_knocked(tab) and becomes_true(1s, () => is_knocked(tab)) == restarts
+}
+
+test "another tab's mark ends the urging until the next nudge, or for good after the scattering" {
+  set_time_limit(3m)
+  (earned_at, level_later) = each((9500ms, 0.8), (16s, 0.4))
+  tab = open_faint_solo("80", :salt_alone)
+  tab.set_frame_rate(4)
+  wait(earned_at)
+  expect glow(tab, :bun) == 0.8
+  tab.store(:unsent, "marks", `{"rolled":["onion"]}`)
+  wait(2400ms)
+  expect glow(tab, :bun) == 0.4
+  wait(4s)
+  expect glow(tab, :bun) == level_later
 }

@@ -1,6 +1,6 @@
 // Gongs that need the help, and how the tests of it see what it does.
 import test_tabs { BrowserTab, becomes_true, wait }
-import ./driving { open_bare_gong, pour, rest_three_fingers, tally, tap }
+import ./driving { open_bare_gong, open_quiet_gong, pour, rest_three_fingers, tally, tap }
 import ./hinting { advice, follow_the_rings, set_up, start_rolling, watch_them_run }
 import ./reading { glow }
 
@@ -50,6 +50,18 @@ pub fn open_faint_solo(percent: Str, grains: Grains) -> BrowserTab {
   tab
 }
 
+// This is the faint solo at 50%, whose hint has just been met. No help can get it its mark.
+pub fn open_weak_roll(speed: Speed) -> BrowserTab {
+  tab = open_quiet_gong()
+  if speed == :slow_motion { tab.press("t") }
+  start_rolling(tab, :bun)
+  tab.click("Show me a finger")
+  tab.type("Pressure", "50")
+  tap(tab, 0.5, 0.404)
+  tap(tab, -0.52, -0.4)
+  tab
+}
+
 pub type Whim = key(Text) | pressure | finger | grains
 
 // Takes over, and at once leaves the gong as it was.
@@ -65,17 +77,27 @@ pub fn indulge(tab: BrowserTab, whim: Whim) {
 // The onion moves at the middle, and the bun's notch doesn't drive it.
 pub fn is_knocked(tab: BrowserTab) -> Bool { glow(tab, :onion) > 0.1 }
 
-// Whether the gong gets no knock, and no scattering to put spilled grains back, for this long or
-// until `stop_at` is true.
-pub fn is_undisturbed(tab: BrowserTab, time: Duration, stop_at: fn() -> Bool = no_stop) -> Bool {
-  var spilled = tally(tab)[1], is_disturbed = false
+// The knocks and scatterings that come in this time, or before `stop_at` is true, as in "knock at
+// 6". Each nudge waits for a frame, so the fourth is four frames late, and times are rounded down
+// to a quarter of a second. A scattering shows by putting spilled grains back.
+pub fn nudges_seen(tab: BrowserTab, time: Duration, stop_at: fn() -> Bool = no_stop) -> List<Text> {
+  start = Clock.monotonic()
+  var seen = List<Text>(), was_knocked = false, spilled = tally(tab)[1]
   _ = becomes_true(time, () => {
-    before = replace(edit spilled, tally(tab)[1])
-    is_disturbed = is_knocked(tab) or spilled < before
-    is_disturbed or stop_at()
+    seconds = F64((Clock.monotonic() - start).ms() / 250) / 4.0
+    (now_knocked, now_spilled) = (is_knocked(tab), tally(tab)[1])
+    if now_knocked and not was_knocked { seen.push("knock at {seconds}") }
+    if now_spilled < spilled { seen.push("scattering at {seconds}") }
+    was_knocked = now_knocked
+    spilled = now_spilled
+    stop_at()
   })
 
-  not is_disturbed
+  seen
+}
+
+pub fn is_undisturbed(tab: BrowserTab, time: Duration, stop_at: fn() -> Bool = no_stop) -> Bool {
+  nudges_seen(tab, time, stop_at: stop_at).is_empty()
 }
 
 pub fn no_stop() -> Bool { false }

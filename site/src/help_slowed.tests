@@ -1,9 +1,10 @@
 // How slow motion changes the help's timetable, at 80% or more and then below that.
 import test_tabs { becomes_true, wait }
 import ./dice { Dice }
-import ./driving { open_bare_gong, pour, tally }
+import ./driving { open_bare_gong, open_quiet_gong, pour, tally, tap }
 import ./help_scenes {
-  Speed, indulge, is_knocked, is_undisturbed, open_starfish_heap, open_stuck_roll, open_stuck_rub,
+  Speed, indulge, is_knocked, is_undisturbed, nudges_seen, open_starfish_heap, open_stuck_roll,
+  open_stuck_rub, open_weak_roll,
 }
 import ./hinting { follow_by_hand, follow_the_rings, set_up, start_rolling }
 import ./reading { has_figure, has_mark }
@@ -26,6 +27,19 @@ test "in slow motion a herd that's stuck is scattered after 12 seconds, and has 
   expect not has_figure(tab, :ravioli) and tally(tab)[1] > 0
   expect becomes_true(400ms, () => tally(tab)[1] == 0)
   expect becomes_true(7700ms, () => has_figure(tab, :ravioli))
+}
+
+test "in slow motion one peppercorn under the bun is a heap, and is scattered after 3 seconds" {
+  set_time_limit(3m)
+  tab = open_quiet_gong()
+  tab.press("t")
+  start_rolling(tab, :bun)
+  tab.click("Show me a finger")
+  pour(tab, "Pepper", 1, 0.2, 0.2)
+  tab.click("Finger")
+  tap(tab, -0.52, -0.4)
+  expect nudges_seen(tab, 20s, stop_at: () => has_mark(tab, :bun)) == ["scattering at 3"]
+  expect has_mark(tab, :bun)
 }
 
 test "a figure isn't knocked for time that it lost to slow motion, however that's flipped" {
@@ -67,6 +81,12 @@ test "a spell of slow motion before a figure is set up doesn't stop its knocks" 
   indulge(tab, :key("t t b"))
   tab.click("Set it up for me")
   expect is_undisturbed(tab, 5900ms) and becomes_true(1s, () => is_knocked(tab))
+}
+
+test "in slow motion a weak roll gets the usual knocks and scattering, in four times as long" {
+  set_time_limit(5m)
+  tab = open_weak_roll(:slow_motion)
+  expect nudges_seen(tab, 61s) == ["knock at 24", "knock at 36", "knock at 48", "scattering at 60"]
 }
 
 test "in slow motion a light roll's first knock comes after 24 seconds" {

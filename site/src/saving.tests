@@ -1,6 +1,8 @@
 // Keeping figures and marks between visits.
 import test_tabs { becomes_true, css, wait }
-import ./driving { open_bare_gong, open_gong, roll_the_starfish }
+import ./driving {
+  open_bare_gong, open_gong, open_quiet_gong, rest_three_fingers, roll_the_starfish,
+}
 import ./reading { entry, has_figure, has_mark, progress }
 
 with test_tabs
@@ -46,6 +48,19 @@ test "an older book opens with its figures and no marks, and a mark then outlast
   tab.reload()
   expect progress(tab) == "3 of 20 drawn, 1 rolled" and has_mark(tab, :starfish)
   expect tab.is_visible(entry(:starfish, selector: " .mark")) and tab.count(css(".mark")) == 1
+}
+
+test "a saved mark counts as a figure, and one that this version doesn't know is kept" {
+  set_time_limit(2m)
+  tab = open_quiet_gong()
+  tab.store(:unsent, "marks", `{"rolled":["trifle","onion"]}`)
+  tab.reload()
+  expect progress(tab) == "1 of 20 drawn, 1 rolled"
+  tab.click("Roll the mallet")
+  rest_three_fingers(tab)
+  expect becomes_true(8s, () => progress(tab) == "2 of 20 drawn, 2 rolled")
+  expect tab.stored(:unsent, "marks") == `{"rolled":["trifle","onion","starfish"]}`
+  expect tab.stored(:unsent, "figures") == `{"drawn":["starfish"]}`
 }
 
 test "a figure or a mark is there at the next visit, whatever befalls the save" {
