@@ -294,7 +294,7 @@ The page is all in site/src.
 
 | Part | Files |
 |-|-|
-| The gong's rules | `bessel`, `patterns`, `shape`, `rubbing`, `rolling`, `hands`, `gong`, `shaking` |
+| The gong's rules | `bessel`, `patterns`, `shape`, `contact`, `rubbing`, `rolling`, `hands`, `gong`, `shaking` |
 | The grains' rules | `grain`, `herd`, `tools`, with `point` and `dice` |
 | The book's rules | `outline`, `recipes`, `solos`, `discovery`, `nudges` |
 | State and input | `dinner`, `gestures`, `keys`, `collection`, `hint`, `sound`, `speaker` |

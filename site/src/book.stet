@@ -2,15 +2,15 @@
 import icons { Icon }
 import widgets/tabs
 import ./collection
+import ./contact { full }
 import ./dinner
 import ./hint { Side }
 import ./outline
 import ./patterns { Pattern }
-import ./rubbing
 import ./words
 
 // No pattern moves much more than this at the rim, so it makes a full bar.
-const greatest_favor = rubbing.full * 13 / 10
+const greatest_favor = full * 13 / 10
 
 pub view Book() {
   <section class="book">

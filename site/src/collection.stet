@@ -3,12 +3,12 @@
 import json { Json }
 import storage
 import widgets/toasts
+import ./contact { margin }
 import ./dinner
 import ./discovery
 import ./gong
 import ./outline
 import ./patterns { Pattern }
-import ./rubbing { margin }
 
 const time_between_looks = 400ms
 

@@ -1,5 +1,6 @@
 // What's on the table, and all that the guest can do to it.
 import widgets/toasts
+import ./contact { full }
 import ./dice { Dice }
 import ./gong { Drive, Gong }
 import ./grain { Kind }
@@ -9,7 +10,6 @@ import ./paint/ripples { Ripple }
 import ./patterns { Pattern }
 import ./point { Point }
 import ./rolling
-import ./rubbing
 import ./shape { Atlas }
 import ./tools { Tool }
 
@@ -88,7 +88,7 @@ pub live tally = @grains.tally()
 pub live contacts = gong.contacts(@atlas, @spot, @hand.places())
 pub live chord = if @is_rolling { rolling.chord(@contacts) } else { [] }
 pub live favorite = gong.favorite(@atlas, @notch, @hand.places())
-pub live is_muffled = rubbing.shares(@contacts).all(share => share < rubbing.full / 2)
+pub live is_nearly_choked = @contacts.all(contact => contact.is_nearly_choked())
 pub live is_ringing = @plate.loudest() is not none
 pub live needs_pressure = @pressure < least_pressure
 pub live is_firm = @pressure >= firm_pressure
@@ -215,7 +215,7 @@ pub fn urge_on(pattern: Pattern) {
   claim if old @pressure < 80 or not old @is_rolling { identical(@urge, old @urge) }
 
   if not @is_firm or not is_solo(pattern) { return }
-  @urge = F64(rubbing.full) / F64(rolling.shares(@contacts)[Int(pattern)])
+  @urge = F64(full) / F64(rolling.shares(@contacts)[Int(pattern)])
 }
 
 pub fn ease_off() { @urge = 1.0 }

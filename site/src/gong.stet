@@ -1,9 +1,10 @@
 // The ringing of the gong: how loudly each pattern sounds, as it's played and touched.
+import ./contact { Contact, Motion, full, margin }
 import ./hands { Notch }
 import ./patterns { Pattern }
 import ./point { Point }
 import ./rolling
-import ./rubbing { Contact, Motion }
+import ./rubbing
 import ./shaking { Shaking, Voice }
 import ./shape { Atlas }
 
@@ -59,9 +60,7 @@ fn motion(atlas: Atlas, pattern: Pattern, places: [Point]) -> F64 {
   places.sum(place => shape.rise_at(place).abs())
 }
 
-fn in_millionths(amount: F64) -> Motion {
-  (amount * F64(rubbing.full)).to_int_clamped(0, 100 * rubbing.full)
-}
+fn in_millionths(amount: F64) -> Motion { (amount * F64(full)).to_int_clamped(0, 100 * full) }
 
 // What each pattern meets at the spot that's played and at the fingers, in the order of
 // `Pattern.all`.
@@ -86,9 +85,9 @@ pub fn contacts(atlas: Atlas, spot: Point, fingers: [Point]) -> List<Contact> {
 // The pattern that a bow would lock on to, or none if the fingers choke them all.
 pub fn favorite(atlas: Atlas, notch: Notch, fingers: [Point]) -> Pattern? {
   spec met = contacts(atlas, hands.spot_of(notch), fingers)
-  claim (result is none) == every contact in met { rubbing.margin(contact) <= 0 }
+  claim (result is none) == every contact in met { margin(contact) <= 0 }
   claim if result is some(pattern) {
-    every contact in met { rubbing.margin(contact) <= rubbing.margin(met[Int(pattern)]) }
+    every contact in met { margin(contact) <= margin(met[Int(pattern)]) }
   }
 
   Pattern.all[try rubbing.leader(contacts(atlas, hands.spot_of(notch), fingers))]
@@ -102,7 +101,7 @@ fn Gong.driven_levels(self, drive: Drive, fingers: [Point]) -> List<F64> {
     :roll(spot, pressure) => (rolling.shares(contacts(@atlas, spot, fingers)), pressure)
   }
 
-  shares.map(share => force * F64(share) / F64(rubbing.full))
+  shares.map(share => force * F64(share) / F64(full))
 }
 
 // Left to themselves, the high notes die first.

@@ -1,5 +1,6 @@
 // The figure that the guest has asked about, and how to draw it or earn its mark.
 import ./collection
+import ./contact { full }
 import ./dinner
 import ./nudges { Nudge }
 import ./patterns { Pattern }
@@ -50,7 +51,7 @@ pub live next_ring: Point? = if @solo is some(steps) {
 pub live rings: List<Point> = if @is_roll_in_place { @shown } else { @recipe?.fingers else [] }
 
 live is_sounding = @wanted is some(pattern) and match @side {
-  :rub => dinner.is_rubbing and dinner.favorite == pattern and not dinner.is_muffled
+  :rub => dinner.is_rubbing and dinner.favorite == pattern and not dinner.is_nearly_choked
   :roll => dinner.is_solo(pattern)
 }
 
@@ -59,13 +60,13 @@ pub live is_met = @is_sounding and not dinner.needs_pressure and not dinner.need
 // The guest is told to watch them run only while the bow drives that figure at least half as hard
 // as it can.
 tested claim if @is_met and @side == :rub and @wanted is some(pattern) {
-  dinner.is_rubbing and 2 * rubbing.shares(dinner.contacts)[Int(pattern)] >= rubbing.full
+  dinner.is_rubbing and 2 * rubbing.shares(dinner.contacts)[Int(pattern)] >= full
 }
 
 // On the other side, the roll has to do that, and drive nothing else.
 tested claim if @is_met and @side == :roll and @wanted is some(pattern) {
   dinner.is_rolling and every i, share in rolling.shares(dinner.contacts) {
-    if i == Int(pattern) { 2 * share >= rubbing.full } else { share == 0 }
+    if i == Int(pattern) { 2 * share >= full } else { share == 0 }
   }
 }
 

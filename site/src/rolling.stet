@@ -1,13 +1,7 @@
 // Which patterns a roll of the mallet drives. It doesn't lock on as the bow does, but shares itself
-// among all that the fingers spare. Favors are the bow's, and are in the same whole millionths.
+// among all that the fingers spare.
+import ./contact { Contact, Share, ample_favor, full, margin }
 import ./patterns { Pattern }
-import ./rubbing { Contact, Share, full, margin }
-
-// Favors that total less than this can't take all that the roll has to give.
-pub const least_total = full / 5
-
-// A pattern that's left alone with less favor than this is nearly choked.
-const least_clear = least_total / 2
 
 spec fn total_margin(contacts: [Contact]) -> Int {
   contacts.sum(contact => max(margin(contact), 0))
@@ -36,7 +30,7 @@ pub fn shares(contacts: [Contact]) -> List<Share> {
   }
 
   total = contacts.sum(contact => max(contact.favor(), 0))
-  contacts.map(contact => share(contact.favor(), max(total, least_total)))
+  contacts.map(contact => share(contact.favor(), max(total, ample_favor)))
 }
 
 // Rounding down could silence a pattern that's only just spared.
@@ -67,6 +61,6 @@ pub fn is_solo(contacts: [Contact], pattern: Pattern) -> Bool {
     == (margin(contacts[Int(pattern)]) >= 100_000
       and every i, other in contacts { i == Int(pattern) or margin(other) <= 0 })
 
-  contacts[Int(pattern)].favor() >= least_clear
+  not contacts[Int(pattern)].is_nearly_choked()
     and Pattern.all.all(other => other == pattern or contacts[Int(other)].favor() <= 0)
 }

@@ -1,4 +1,5 @@
-import ./rubbing { Motion }
+import ./contact { Motion }
+import ./rubbing
 
 fn contact(at_spot: Motion, under_fingers: Motion) -> Contact { Contact { at_spot, under_fingers } }
 

@@ -1,60 +1,21 @@
 // Which patterns a rub favors. The bow feeds a pattern by as much as it moves at the bow, and the
 // fingers drain it by as much as it moves under them. The bow locks on to the pattern that comes
 // out best, and its close rivals murmur along.
-//
-// All of this is in whole millionths, so that the claims needn't allow for rounding.
-
-pub const full = 1_000_000
+import ./contact { Contact, Share, ample_favor, full, margin }
 
 // The most that a pattern gets unless it's the favorite.
 const loudest_murmur = 60_000
 
-// A finger drains this many times as much as the bow feeds.
-const grip = 2
-
-// A pattern with a fifth of `full` to spare gets all that the bow can give.
-const gain = 5
+// The favorite's share is this many times its favor, until that's ample.
+const gain = full / ample_favor
 
 // For each step by which a rival's murmur falls, it trails the favorite by this much more.
 const murmur_falloff = 4
-
-// A pattern that moves less than this at the spot is as good as still there. Even a finger on its
-// own still line might outweigh that, since motion is read from a grid.
-const least_to_kill = 80_000
-
-pub type Motion = Int where 0 <= it <= 100 * full
-pub type Share = Int where 0 <= it <= full
-
-// How much one pattern moves at the spot that's played, and under all the fingers together.
-pub data Contact { at_spot: Motion, under_fingers: Motion }
-
-// A pattern can sound only while this is above zero.
-pub fn Contact.favor(self) -> Int {
-  claim result == margin(self)
-
-  @at_spot - grip * @under_fingers
-}
-
-// Whether the fingers are to blame for its silence.
-pub fn Contact.is_killed(self) -> Bool {
-  // It can't sound, and it would if the fingers were lifted.
-  claim if result {
-    margin(self) <= 0 and margin(Contact { ..self, under_fingers: 0 }) > 0
-  }
-
-  // Any pattern that's lively at the spot and can't sound has been killed.
-  claim if 10 * @at_spot >= full and margin(self) <= 0 { result }
-
-  @at_spot >= least_to_kill and @favor() <= 0
-}
 
 // It moves no less at the bow than the other does, and no more under the fingers.
 spec fn is_as_well_placed(one: Contact, other: Contact) -> Bool {
   one.at_spot >= other.at_spot and one.under_fingers <= other.under_fingers
 }
-
-// The claims' own measure of a pattern, which is kept apart from `favor` so that it checks it.
-pub spec fn margin(contact: Contact) -> Int { contact.at_spot - 2 * contact.under_fingers }
 
 // How strongly the bow drives each pattern.
 pub fn shares(contacts: [Contact]) -> List<Share> {
@@ -98,6 +59,9 @@ pub fn shares(contacts: [Contact]) -> List<Share> {
   claim every contact in contacts {
     if contact.at_spot - 2 * contact.under_fingers >= 200_000 { result.has(full) }
   }
+
+  // A rub is called nearly choked exactly when it drives nothing half as hard as it can.
+  claim contacts.all(contact => contact.is_nearly_choked()) == result.all(part => 2 * part < full)
 
   best = contacts.map(contact => contact.favor()).max() else return []
   contacts.map(contact => share(contact.favor(), best))

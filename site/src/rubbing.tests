@@ -1,3 +1,5 @@
+import ./contact { Motion }
+
 fn contact(at_spot: Motion, under_fingers: Motion) -> Contact { Contact { at_spot, under_fingers } }
 
 test "with no fingers, the pattern that moves most at the bow leads, and a close one murmurs" {

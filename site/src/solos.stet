@@ -1,4 +1,5 @@
 // Finds where to roll the mallet, and where to rest fingers, to leave one pattern alone.
+import ./contact { ample_favor }
 import ./gong
 import ./patterns { Pattern }
 import ./point { Point }
@@ -52,7 +53,7 @@ fn next_finger(atlas: Atlas, pattern: Pattern, solo: Solo, rests: [Point]) -> Po
   (best, _) = try rests
     .filter(rest => taken.all(place => place.distance_to(rest) >= least_gap))
     .map(rest => (rest, balance(atlas, pattern, solo.spot, (copy solo.fingers) + [rest])))
-    .filter(((_, left)) => left.own >= rolling.least_total)
+    .filter(((_, left)) => left.own >= ample_favor)
     .min_by(((_, left)) => (left.rivals, -left.own))
   best
 }

@@ -1,5 +1,5 @@
+import ./contact { full }
 import ./hands
-import ./rubbing
 
 fn every_solo(atlas: Atlas) -> List<Solo> {
   Pattern.all.map(pattern => find(atlas, pattern) else panic("there's no solo for {pattern.title}"))
@@ -10,8 +10,7 @@ test "every figure takes the whole roll with one to three fingers, and needs eac
   for i, solo in every_solo(atlas) {
     contacts = gong.contacts(atlas, solo.spot, solo.fingers)
     expect 1 <= solo.fingers.size <= 3
-    expect rolling.chord(contacts) == [Pattern.all[i]]
-      and rolling.shares(contacts)[i] == rubbing.full
+    expect rolling.chord(contacts) == [Pattern.all[i]] and rolling.shares(contacts)[i] == full
     for lifted in solo.fingers {
       others = solo.fingers.filter(place => place != lifted)
       expect rolling.chord(gong.contacts(atlas, solo.spot, others)).size > 1

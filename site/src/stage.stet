@@ -39,14 +39,14 @@ pub view Stage() {
       if dinner.is_rubbing {
         {
           words.rubbing(
-            dinner.notch, dinner.hand.fingers.size, dinner.favorite, dinner.is_muffled,
+            dinner.notch, dinner.hand.fingers.size, dinner.favorite, dinner.is_nearly_choked,
             dinner.needs_pressure,
           )
         }
       } else if dinner.is_rolling {
         {
           words.rolling(
-            dinner.hand.fingers.size, dinner.chord, dinner.is_muffled, dinner.needs_pressure,
+            dinner.hand.fingers.size, dinner.chord, dinner.is_nearly_choked, dinner.needs_pressure,
           )
         }
       } else {

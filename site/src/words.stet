@@ -8,25 +8,25 @@ pub fn rubbing(
   notch: Notch,
   finger_count: Int,
   favorite: Pattern?,
-  is_muffled: Bool,
+  is_nearly_choked: Bool,
   needs_pressure: Bool,
 ) -> Text {
   place = hands.clock_time(notch)
   pattern = favorite else return "The fingers choke every pattern at {place}. Move one, or lift it."
   how = with_fingers(finger_count)
-  "Rubbing at {place}{how}: {pattern.title}, {note(pattern, is_muffled, needs_pressure)}"
+  "Rubbing at {place}{how}: {pattern.title}, {note(pattern, is_nearly_choked, needs_pressure)}"
 }
 
 // `chord` has the patterns that the roll drives, most favored first.
 pub fn rolling(
   finger_count: Int,
   chord: [Pattern],
-  is_muffled: Bool,
+  is_nearly_choked: Bool,
   needs_pressure: Bool,
 ) -> Text {
   sounding = match chord {
     [] => return "The fingers choke every pattern under the mallet. Move one, or lift it."
-    [only] => "{only.title} alone, {note(only, is_muffled, needs_pressure)}"
+    [only] => "{only.title} alone, {note(only, is_nearly_choked, needs_pressure)}"
     [first, second] => "{first.title} and {second.title}"
     [first, ..] => "{first.title} and {chord.size - 1} others"
   }
@@ -39,9 +39,9 @@ fn with_fingers(count: Int) -> Text {
   if count == 0 { "" } else { " with {fingers} down" }
 }
 
-fn note(pattern: Pattern, is_muffled: Bool, needs_pressure: Bool) -> Text {
+fn note(pattern: Pattern, is_nearly_choked: Bool, needs_pressure: Bool) -> Text {
   advice = if needs_pressure { ". Press harder for sharper lines." } else { "" }
-  if is_muffled { "nearly choked" } else { "{pattern.pitch().to_fixed(0)} Hz{advice}" }
+  if is_nearly_choked { "nearly choked" } else { "{pattern.pitch().to_fixed(0)} Hz{advice}" }
 }
 
 pub table lifted(is_ringing: Bool) -> Str {
