@@ -6,7 +6,7 @@ import ./grain { Kind }
 import ./hands { Finger, Notch }
 import ./hint
 import ./point { Point }
-import ./recipes
+import ./rings
 
 // A press this far from the middle, or further, is on the rim.
 const rim_start = 0.91
@@ -159,7 +159,7 @@ pub fn drag(event: PointerEvent) {
   @holds[event.id] = Hold { ..hold, lifts_on_release: false }
   match hold.held {
     :bow => if has_left(dinner.notch, place) { dinner.rub_at(hands.nearest_notch(place)) }
-    :finger(id) => dinner.slide_finger(id, recipes.snapped(place, hint.rings + hold.rings))
+    :finger(id) => dinner.slide_finger(id, rings.snapped(place, hint.rings + hold.rings))
     :jar(kind, _) => @holds[event.id].held = :jar(kind, place.kept_within(pouring_reach))
     :mallet(_) => @holds[event.id].held = :mallet(place)
     :roll => dinner.roll_at(place)

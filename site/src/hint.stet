@@ -6,6 +6,7 @@ import ./nudges { Nudge }
 import ./patterns { Pattern }
 import ./point { Point }
 import ./recipes
+import ./rings
 import ./rolling
 import ./rubbing
 import ./solos
@@ -78,9 +79,8 @@ tested claim if @is_met {
 // However the guest came to do as the hint says, they get the figure.
 tested claim if @recipe is some(steps) and dinner.is_rubbing and dinner.notch == steps.notch {
   places = dinner.hand.places()
-  is_each_in_its_ring = places.size == steps.fingers.size and every i, place in places {
-    place.distance_to(steps.fingers[i]) <= recipes.snapping_distance
-  }
+  is_each_in_its_ring = places.size == steps.fingers.size
+    and every i, place in places { place.distance_to(steps.fingers[i]) <= rings.radius }
 
   if is_each_in_its_ring {
     @is_sounding and @is_met == (dinner.pressure >= 50 and dinner.tally.on_gong >= 2000)
@@ -91,9 +91,7 @@ tested claim if @recipe is some(steps) and dinner.is_rubbing and dinner.notch ==
 tested claim if @is_roll_in_place and @next_ring is none {
   places = dinner.hand.places()
   is_one_in_each_ring = places.size == @rings.size
-    and @rings.all(
-      ring => places.any(place => place.distance_to(ring) <= recipes.snapping_distance)
-    )
+    and @rings.all(ring => places.any(place => place.distance_to(ring) <= rings.radius))
   if is_one_in_each_ring { @is_sounding }
 }
 
@@ -261,4 +259,4 @@ task stop_urging {
 }
 
 // A fine pattern needs its finger within a few pixels of the line, so the hint's ring draws it in.
-pub fn snapped(place: Point) -> Point { recipes.snapped(place, @rings) }
+pub fn snapped(place: Point) -> Point { rings.snapped(place, @rings) }

@@ -4,16 +4,11 @@ import ./hands { Notch }
 import ./outline
 import ./patterns { Pattern }
 import ./point { Point }
+import ./rings
 import ./shape { Atlas }
-
-// A recipe's finger stays clear of the rim, where a press would move the bow.
-pub const furthest_finger = 0.82
 
 // Only one in this many places along the still lines is tried.
 const place_stride = 5
-
-// A finger that comes this close to its place in a recipe goes exactly there.
-pub const snapping_distance = 0.085
 
 // `fingers` has one place, or none.
 pub data Recipe { notch: Notch, fingers: List<Point> }
@@ -37,7 +32,7 @@ fn best_notch(atlas: Atlas, pattern: Pattern, fingers: [Point]) -> Recipe? {
 fn finger_places(atlas: Atlas, pattern: Pattern) -> List<Point> {
   strokes = outline.still_lines(atlas.shape(pattern))
   places = strokes.chunks(place_stride).map(run => run[0].from)
-  places.filter(place => place.length() <= furthest_finger)
+  places.filter(place => place.length() <= rings.furthest_middle)
 }
 
 // How far the pattern is ahead of its closest rival, or of silence if they're all dead.
@@ -49,9 +44,4 @@ fn lead(atlas: Atlas, pattern: Pattern, recipe: Recipe) -> Int {
   }
 
   contacts[Int(pattern)].favor() - rival
-}
-
-// Each ring is given by its middle. Where two overlap, the first one wins.
-pub fn snapped(place: Point, rings: [Point]) -> Point {
-  rings.first_where(ring => ring.distance_to(place) <= snapping_distance) else place
 }

@@ -36,6 +36,6 @@ test "a recipe asks for a finger only if the bow alone won't do, and keeps it of
     expect recipe.fingers.size == if by_bow.has(pattern) { 0 } else { 1 }
 
     // The rim starts at 0.91, and the whole of the hint's ring has to be inside that.
-    expect recipe.fingers.all(place => place.length() + snapping_distance < 0.91)
+    expect recipe.fingers.all(place => place.length() + rings.radius < 0.91)
   }
 }

@@ -3,7 +3,7 @@ import ./contact { ample_favor }
 import ./gong
 import ./patterns { Pattern }
 import ./point { Point }
-import ./recipes
+import ./rings
 import ./rolling
 import ./shape { Atlas }
 
@@ -45,7 +45,7 @@ fn grid(pattern: Pattern) -> List<Point> {
   shift = F64(Int(pattern)) / F64(Pattern.all.size * steps_per_radius)
   steps = List.filled_by(2 * steps_per_radius, i => F64(i) / F64(steps_per_radius) - 1.0)
   places = steps.flat_map(y => steps.map(x => Point { x: x + shift, y }))
-  places.filter(place => place.length() <= recipes.furthest_finger)
+  places.filter(place => place.length() <= rings.furthest_middle)
 }
 
 fn next_finger(atlas: Atlas, pattern: Pattern, solo: Solo, rests: [Point]) -> Point? {

@@ -19,7 +19,7 @@ test "every figure takes the whole roll with one to three fingers, and needs eac
 }
 
 test "a tap anywhere in a ring misses the rim, the other rings and their fingers" {
-  reach = recipes.snapping_distance
+  reach = rings.radius
   for solo in every_solo(Atlas()) {
     expect solo.spot.length() <= 0.9
     for i, place in solo.fingers {

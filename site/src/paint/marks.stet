@@ -4,12 +4,11 @@ import math { tau }
 import ../hands { Notch }
 import ../outline { Stroke }
 import ../point { Point }
-import ../recipes
+import ../rings
 
 type Pen = CanvasRenderingContext2D
 
 const chalk = "#8ff0e0"
-const ring_radius = recipes.snapping_distance
 
 pub fn paint_hint(pen: Pen, lines: [Stroke], bow: Notch?, fingers: [Point]) {
   pen.begin_path()
@@ -29,7 +28,7 @@ fn paint_ring(pen: Pen, middle: Point, label: Str) {
   pen.save()
   pen.translate(middle.x, middle.y)
   pen.begin_path()
-  pen.arc(0, 0, ring_radius, 0, tau)
+  pen.arc(0, 0, rings.radius, 0, tau)
   pen.fill_style = "rgb(10 40 36 / 0.85)"
   pen.fill()
   pen.stroke_style = chalk
