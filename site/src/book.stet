@@ -87,7 +87,7 @@ view RollButton() {
 }
 
 view Entry(pattern: Pattern) {
-  live path = outline.svg_path(collection.outlines[Int(pattern)])
+  live path = outline.svg_path(dinner.outlines[Int(pattern)])
   live contact = dinner.contacts[Int(pattern)]
   live favor_percent = (100 * @contact.favor() / greatest_favor).clamp(0, 100)
   live is_drawn = collection.drawn.has(pattern)

@@ -7,7 +7,6 @@ import ./contact { margin }
 import ./dinner
 import ./discovery
 import ./gong
-import ./outline
 import ./patterns { Pattern }
 
 const time_between_looks = 400ms
@@ -54,9 +53,6 @@ live are_marks_saved =
 pub live drawn = Pattern.all.filter(pattern => @names.has(pattern.name))
 pub live rolled = Pattern.all.filter(pattern => @marks.has(pattern.name))
 
-// In the order of `Pattern.all`.
-pub live outlines = Pattern.all.map(pattern => outline.still_lines(dinner.atlas.shape(pattern)))
-
 task watch_for_figures {
   loop {
     await sleep(time_between_looks)
@@ -64,7 +60,7 @@ task watch_for_figures {
     pattern = dinner.plate.loudest() else continue
     is_solo = dinner.is_solo(pattern)
     if (if is_solo { @rolled } else { @drawn }).has(pattern) { continue }
-    lines = @outlines[Int(pattern)]
+    lines = dinner.outlines[Int(pattern)]
     if discovery.is_drawn(dinner.grains.grains, dinner.atlas.shape(pattern), lines) {
       add(pattern, is_solo)
     }
@@ -76,7 +72,7 @@ fn add(pattern: Pattern, with_mark: Bool) {
   proved require discovery.is_drawn(
     dinner.grains.grains,
     dinner.atlas.shape(pattern),
-    @outlines[Int(pattern)],
+    dinner.outlines[Int(pattern)],
   )
 
   // A mark is earned only while a roll drives that figure alone, and it isn't nearly choked.

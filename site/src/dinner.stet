@@ -6,6 +6,7 @@ import ./gong { Drive, Gong }
 import ./grain { Kind }
 import ./hands { Hand, Notch }
 import ./herd { Herd }
+import ./outline
 import ./paint/ripples { Ripple }
 import ./patterns { Pattern }
 import ./point { Point }
@@ -45,6 +46,9 @@ pub data Setting {
 }
 
 pub live atlas = Atlas()
+
+// Each pattern's still lines, in the order of `Pattern.all`.
+pub live outlines = Pattern.all.map(pattern => outline.still_lines(@atlas.shape(pattern)))
 
 pub var plate = Gong(@atlas)
 pub var grains = Herd()

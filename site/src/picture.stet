@@ -1,7 +1,6 @@
 // Paints all that's on the table, a layer at a time, and saves it as a picture on request.
 import browser
 import widgets/toasts
-import ./collection
 import ./dinner
 import ./framing
 import ./hint
@@ -42,7 +41,7 @@ pub fn paint(pen: CanvasRenderingContext2D, easel: Easel) {
   seeds.paint(pen, dinner.grains.grains)
   if dinner.is_rolling { mallet.paint(pen, dinner.roll_spot, easel.gong_seconds) }
   if not hint.is_met and hint.wanted is some(pattern) {
-    marks.paint_hint(pen, collection.outlines[Int(pattern)], hint.recipe?.notch, hint.rings)
+    marks.paint_hint(pen, dinner.outlines[Int(pattern)], hint.recipe?.notch, hint.rings)
   }
 
   fingers.paint(pen, dinner.hand.places())
