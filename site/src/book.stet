@@ -4,6 +4,7 @@ import widgets/tabs
 import ./collection
 import ./contact { full }
 import ./dinner
+import ./help
 import ./hint { Side }
 import ./outline
 import ./patterns { Pattern }
@@ -65,7 +66,7 @@ view Hint(pattern: Pattern) {
       </p>
       <div class="pair">
         match hint.side {
-          :rub => <button disabled={hint.is_met} on.click={hint.follow()}>
+          :rub => <button disabled={hint.is_met} on.click={help.set_up_figure(pattern)}>
             "Set it up for me"
           </button>
           :roll => <RollButton/>
