@@ -259,8 +259,8 @@ scatterings, given how long the figure has been missing and whether a jar has po
   seconds, except for the bun and the pie with no pour.
 
 The time that a figure needs in slow motion was measured: 16 seconds for the bun, 10 for the pie and 7
-for the rest. It's proved that setting a new pressure is counted as a change, unless it's a raise from
-80% or more (`dinner.stet`). It's only tested that the page keeps the time, notices each flip of slow
+for the rest. It's proved that any change of the bow, the roll, the pressure, the fingers or the count
+of grains poured is taking over, unless it's a raise from 80% or more (`help.stet`). It's only tested that the page keeps the time, notices each flip of slow
 motion, does what's due, and calls it off for that change or any other taking over. That no help
 outlasts a change is checked after every event in the page's tests.
 

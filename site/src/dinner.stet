@@ -1,6 +1,5 @@
 // What's on the table, and all that the guest can do to it.
 import widgets/toasts
-import ./contact { full }
 import ./dice { Dice }
 import ./gong { Drive, Gong }
 import ./grain { Kind }
@@ -28,22 +27,13 @@ const least_pressure = 50
 const fewest_grains = 2000
 
 // This is enough even for salt alone.
-const firm_pressure = 80
+pub const firm_pressure = 80
 
 // Slow motion makes all that happens on the gong take this many times as long.
 pub const slowness = 4
 
 // The hand that swings the mallet can't hold the bow as well.
 pub type Playing = nothing | rub | roll
-
-// All that the guest has set, which stays the same for as long as the gong is left alone.
-pub data Setting {
-  playing: Playing,
-  spot: Point,
-  pressure_changes: Int,
-  fingers: List<Point>,
-  poured: Int,
-}
 
 pub live atlas = Atlas()
 
@@ -56,17 +46,14 @@ pub var hand = Hand()
 pub var tool = Tool.finger
 pub var notch: Notch = first_notch
 pub var roll_spot = first_roll
-var playing = Playing.nothing
+pub var playing = Playing.nothing
 pub var blows: List<Ripple> = []
 
 // The pressure of a rub or a roll, in percent.
 pub var pressure = firm_pressure
 
-// Raising a pressure that's already firm isn't counted, so that it calls off none of a hint's help.
-var pressure_changes = 0
-
-// A roll beats this many times as hard as the pressure says. It's 1 unless the roll is urged on.
-var urge = 1.0
+// A roll beats this many times as hard as the pressure says. It's 1 unless the help urges it on.
+pub var urge = 1.0
 
 // Whether a jar has poured since the last scattering.
 pub var has_heap = false
@@ -86,7 +73,7 @@ live drive: Drive? = match @playing {
 
 // The patterns are measured at the mallet during a roll, and otherwise at the bow, even if it's
 // lifted.
-live spot = if @is_rolling { @roll_spot } else { hands.spot_of(@notch) }
+pub live spot = if @is_rolling { @roll_spot } else { hands.spot_of(@notch) }
 
 pub live tally = @grains.tally()
 pub live contacts = gong.contacts(@atlas, @spot, @hand.places())
@@ -97,14 +84,6 @@ pub live is_ringing = @plate.loudest() is not none
 pub live needs_pressure = @pressure < least_pressure
 pub live is_firm = @pressure >= firm_pressure
 pub live needs_grains = @tally.on_gong < fewest_grains
-
-pub live setting = Setting {
-  playing: @playing,
-  spot: @spot,
-  pressure_changes: @pressure_changes,
-  fingers: @hand.places(),
-  poured: @tally.poured,
-}
 
 // The mallet never drums more than 0.9 radii from the middle, to within rounding.
 tested claim @roll_spot.length() < 0.900001
@@ -172,11 +151,6 @@ pub fn pick_up(chosen: Tool) { @tool = chosen }
 pub fn set_pressure(percent: Int) {
   claim @pressure == percent and identical(@urge, old @urge)
 
-  // Raising a pressure of 80% or more leaves the gong alone, and any other change is taking over.
-  spec is_left_alone = percent == old @pressure or 80 <= old @pressure < percent
-  claim @pressure_changes == old @pressure_changes + if is_left_alone { 0 } else { 1 }
-
-  if percent < @pressure or (percent > @pressure and not @is_firm) { @pressure_changes += 1 }
   @pressure = percent
 }
 
@@ -213,16 +187,7 @@ pub fn toggle_roll(place: Point) {
   if @is_rolling { @playing = :nothing } else { roll_at(place) }
 }
 
-// A solo that's barely clear of choking gets half of the pressure, which is too little to clear the
-// metal. If the guest is pressing firmly, this has the mallet make up the difference.
-pub fn urge_on(pattern: Pattern) {
-  claim if old @pressure < 80 or not old @is_rolling { identical(@urge, old @urge) }
-
-  if not @is_firm or not is_solo(pattern) { return }
-  @urge = F64(full) / F64(rolling.shares(@contacts)[Int(pattern)])
-}
-
-pub fn ease_off() { @urge = 1.0 }
+pub fn set_urge(times: F64) { @urge = times }
 
 // Returns the finger's id, if there was one to spare.
 pub fn rest_finger(place: Point) -> Int? {
