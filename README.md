@@ -249,7 +249,7 @@ It's only tested that nothing else touches that note, that those two buttons don
 own work, and that every figure has a hint whose bow, roll and rings bring it out.
 
 **A hint's 20 seconds are tested, and not proved.** What's proved is the timetable of knocks and
-scatterings, given how long the figure has been missing and whether a jar has poured (`nudges.stet`):
+scatterings, given how long the figure has been missing and whether a jar has poured (`help.stet`):
 
 - At full speed, knocks are due from 6 seconds, and the scattering at 15, or at 12 for the bun after
   a pour.
@@ -296,7 +296,7 @@ The page is all in site/src.
 |-|-|
 | The gong's rules | `bessel`, `patterns`, `shape`, `contact`, `rubbing`, `rolling`, `hands`, `gong`, `shaking` |
 | The grains' rules | `grain`, `herd`, `tools`, with `point` and `dice` |
-| The book's rules | `outline`, `recipes`, `solos`, `rings`, `discovery`, `nudges` |
+| The book's rules | `outline`, `recipes`, `solos`, `rings`, `discovery` |
 | State and input | `dinner`, `gestures`, `keys`, `collection`, `hint`, `help`, `sound`, `speaker` |
 | Views | `app`, `stage`, `controls`, `book`, `options`, `how_it_works`, `words` |
 | Painting | `picture`, `framing` and paint/ |

@@ -1,9 +1,13 @@
-// The help that sees a figure or a mark through, and outlives its hint.
+// The help that sees a figure or a mark through, so that it's in the book within 20 seconds.
+//
+// It starts when a figure is set up for the guest or a rolling hint is met, and outlives the hint.
+// While the figure or the mark is overdue, the gong gets a nudge every three seconds: a faint roll
+// is urged on, the gong is knocked, and at last the grains are scattered. The nudges end with that
+// scattering or once the book has it, and the urging at a new mark. Taking over ends both at once.
 import ./collection
 import ./contact { full }
 import ./dinner { Playing }
 import ./hint
-import ./nudges { Nudge }
 import ./patterns { Pattern }
 import ./point { Point }
 import ./rolling
@@ -32,27 +36,96 @@ task start_for_a_mark {
   if hint.wanted is some(pattern) { see_through(pattern) }
 }
 
-// What it does
+// What it does, and when
+
+// Every time in the timetable is a whole number of these.
+const time_between_nudges = 3s
+
+// Slow motion's timetable is for keeping the 20 seconds, which a light roll isn't promised.
+type Timetable = usual | slow_motion
+
+live timetable: Timetable = if @was_slowed and dinner.is_firm { :slow_motion } else { :usual }
+
+// The nudges start at `first`, and end with the scattering.
+data Times { first: Duration, scattering: Duration }
+
+// At full speed, a herd that isn't stuck draws any figure before the first nudge. A scattering is
+// the only cure for a heap, and comes as late as leaves time to draw the figure.
+table times(timetable: Timetable, pattern: Pattern, has_heap: Bool) -> Times {
+  :usual       | :bun | true  => Times { first: 6s, scattering: 12s }
+  :usual       | _    | _     => Times { first: 6s, scattering: 15s }
+  :slow_motion | :bun | true  => Times { first: 3s, scattering: 3s }
+  :slow_motion | :pie | true  => Times { first: 6s, scattering: 9s }
+  // Only a heap gets these two stuck, and they're too slow to scatter in time on the off chance.
+  :slow_motion | :bun | false => Times { first: 3s, scattering: 60s }
+  :slow_motion | :pie | false => Times { first: 6s, scattering: 60s }
+  :slow_motion | _    | _     => Times { first: 6s, scattering: 12s }
+}
+
+// In slow motion, no figure has been seen to take longer than this from a scattering.
+spec fn slowest(pattern: Pattern) -> Duration {
+  match pattern {
+    :bun => 16s
+    :pie => 10s
+    else => 7s
+  }
+}
+
+data Due { urging: Bool, knock: Bool, scattering: Bool }
+
+// What's due for a figure that's still missing. `has_heap` is whether a jar has poured since the
+// last scattering.
+fn due(waited: Duration, timetable: Timetable, pattern: Pattern, has_heap: Bool) -> Due {
+  // Every nudge urges a faint solo on. They start at 6 seconds, or at 3 for the bun in slow motion.
+  claim result.urging
+    == (waited >= if timetable == :slow_motion and pattern == :bun { 3s } else { 6s })
+  claim if result.knock or result.scattering { result.urging }
+
+  // At full speed, the knocks start at 6 seconds. They end in a scattering at 15, or at 12 for a
+  // heap under the bun.
+  claim if timetable == :usual {
+    last = if pattern == :bun and has_heap { 12s } else { 15s }
+    result.scattering == (waited >= last) and result.knock == (6s <= waited < last)
+  }
+
+  // In slow motion, a herd that may still be running isn't disturbed, unless there's a heap.
+  claim if timetable == :slow_motion { not result.knock }
+  claim if timetable == :slow_motion and not has_heap and waited <= slowest(pattern) {
+    not result.scattering
+  }
+
+  // But help is due while there's still time to draw the figure, with a second of the 20 to spare.
+  claim if timetable == :slow_motion and waited + slowest(pattern) >= 19s {
+    result.urging and (result.scattering or (pattern is :bun | :pie and not has_heap))
+  }
+
+  at = times(timetable, pattern, has_heap)
+  Due {
+    urging: waited >= at.first,
+    knock: timetable == :usual and at.first <= waited < at.scattering,
+    scattering: waited >= at.scattering,
+  }
+}
 
 // A bunched herd can stop on just the nearest lines, and never draw the rest. A few knocks nearly
-// always spread it, and leave the spilled grains where they are. Asking for the same hint again
-// doesn't put off what's under way.
+// always spread it, and leave the spilled grains where they are.
 action see_through(pattern: Pattern) {
+  // Asking for the same hint again mustn't put off what's under way.
   skip if running
 
   @as_left = @setting
   @was_slowed = dinner.is_slow
   var waited = 0s
   loop {
-    // A light roll isn't promised the 20 seconds, so its usual nudges are slowed with the gong.
+    // The 20 seconds are real ones, but a light roll's nudges are slowed with the gong.
     if dinner.is_firm {
-      await sleep(nudges.time_between_nudges)
+      await sleep(time_between_nudges)
     } else {
-      await sleep_with_the_gong(nudges.time_between_nudges)
+      await sleep_with_the_gong(time_between_nudges)
     }
 
-    waited += nudges.time_between_nudges
-    if nudge_for(pattern, waited) is none { continue }
+    waited += time_between_nudges
+    if not due(waited, @timetable, pattern, dinner.has_heap).urging { continue }
 
     // The grains stand still in a hidden tab, so this waits with them.
     _ = await Window.next_frame()
@@ -60,18 +133,11 @@ action see_through(pattern: Pattern) {
     if done.has(pattern) { return }
 
     // Slow motion may have been turned on since the last frame.
-    nudge = nudge_for(pattern, waited) else continue
-    urge_on(pattern)
-    match nudge {
-      :urge => {}
-      :knock => dinner.knock(Point {})
-      :scatter => return dinner.scatter_afresh()
-    }
+    now = due(waited, @timetable, pattern, dinner.has_heap)
+    if now.urging { urge_on(pattern) }
+    if now.knock { dinner.knock(Point {}) }
+    if now.scattering { return dinner.scatter_afresh() }
   }
-}
-
-fn nudge_for(pattern: Pattern, waited: Duration) -> Nudge? {
-  nudges.due(waited, pattern, dinner.has_heap, @was_slowed and dinner.is_firm)
 }
 
 // A solo that's barely clear of choking gets half of the pressure, which is too little to clear the
