@@ -297,7 +297,7 @@ The page is all in site/src.
 | The gong's rules | `bessel`, `patterns`, `shape`, `contact`, `rubbing`, `rolling`, `hands`, `gong`, `shaking` |
 | The grains' rules | `grain`, `herd`, `tools`, with `point` and `dice` |
 | The book's rules | `outline`, `recipes`, `solos`, `rings`, `discovery` |
-| State and input | `dinner`, `gestures`, `keys`, `collection`, `hint`, `help`, `sound`, `speaker` |
+| State and input | `dinner`, `gestures`, `keys`, `collection`, `saving`, `hint`, `help`, `sound`, `speaker` |
 | Views | `app`, `stage`, `controls`, `book`, `options`, `how_it_works`, `words` |
 | Painting | `picture`, `framing` and paint/ |
 

@@ -8,50 +8,43 @@ import ./dinner
 import ./discovery
 import ./gong
 import ./patterns { Pattern }
+import ./saving { Listing }
 
 const time_between_looks = 400ms
 
 // Patterns are saved by name, so that a book outlasts any change to the set.
-data Saved { drawn: List<Text> = [] }
-Saved is Json
+data SavedFigures { drawn: List<Text> = [] }
+SavedFigures is Json
+
+SavedFigures is Listing {
+  fn names(self) -> [Text] { @drawn }
+  fn include(edit self, names: [Text]) { saving.include(edit @drawn, names) }
+}
 
 data SavedMarks { rolled: List<Text> = [] }
 SavedMarks is Json
 
-fn include(edit kept: List<Text>, names: [Text]) {
-  // Saving never takes a figure or a mark out of the book, even one that this version doesn't know.
-  claim every name in old kept { kept.has(name) }
-  claim every name in names { kept.has(name) }
-
-  // Nor does it make one up.
-  claim every name in kept { (old kept).has(name) or names.has(name) }
-
-  kept += names.filter(name => not kept.has(name))
+SavedMarks is Listing {
+  fn names(self) -> [Text] { @rolled }
+  fn include(edit self, names: [Text]) { saving.include(edit @rolled, names) }
 }
 
-// A browser that's killed forgets its latest saves, except in this area.
-live saved = storage.slot("figures", Saved {}, area: :unsent)
+// A browser that's killed forgets its latest saves, except in this area. Marks have a slot of their
+// own, since an earlier version's tab would drop them from the figures'.
+live figures_slot = storage.slot("figures", SavedFigures {}, area: :unsent)
+live marks_slot = storage.slot("marks", SavedMarks {}, area: :unsent)
 
-// Marks have a slot of their own, since an earlier version's tab would drop them from the figures'.
-live saved_marks = storage.slot("marks", SavedMarks {}, area: :unsent)
+// Earlier versions of the page kept the figures here. It's only read.
+live inherited_slot = storage.slot("figures", SavedFigures {})
 
-// Earlier versions of the page kept the book here. It's only read.
-live inherited = storage.slot("figures", Saved {})
+live figures = saving.shelf(@figures_slot)
+live marks = saving.shelf(@marks_slot)
 
-// A save can fail, or be undone by another tab, so this visit's figures and marks are remembered
-// too.
-var earned: List<Text> = []
-var earned_marks: List<Text> = []
+// A figure that has its mark counts as drawn too.
+live drawn_names = @inherited_slot.value.drawn + @figures.names + @marks.names
 
-live marks = @saved_marks.value.rolled + @earned_marks
-live names = @inherited.value.drawn + @saved.value.drawn + @earned + @marks
-live are_figures_saved = not @saved.has_failed and @earned.all(name => @saved.value.drawn.has(name))
-
-live are_marks_saved =
-  not @saved_marks.has_failed and @earned_marks.all(name => @saved_marks.value.rolled.has(name))
-
-pub live drawn = Pattern.all.filter(pattern => @names.has(pattern.name))
-pub live rolled = Pattern.all.filter(pattern => @marks.has(pattern.name))
+pub live drawn = Pattern.all.filter(pattern => @drawn_names.has(pattern.name))
+pub live rolled = Pattern.all.filter(pattern => @marks.names.has(pattern.name))
 
 task watch_for_figures {
   loop {
@@ -84,31 +77,28 @@ fn add(pattern: Pattern, with_mark: Bool) {
   }
 
   is_new = not @drawn.has(pattern)
-  if is_new { @earned.push(pattern.name) }
-  if with_mark { @earned_marks.push(pattern.name) }
+  if is_new { @figures.add(pattern.name) }
+  if with_mark { @marks.add(pattern.name) }
   save()
+  announce(pattern, is_new, with_mark)
+}
+
+fn save() {
+  @figures.save()
+  @marks.save()
+}
+
+// A figure that comes with its mark has no message of its own, unless it completes the book.
+fn announce(pattern: Pattern, is_new: Bool, with_mark: Bool) {
   if is_new and @drawn.size == Pattern.all.size {
     toasts.show("{pattern.title} completes your book. Dinner is served!", kind: :success)
   } else if not with_mark {
     toasts.show("{pattern.title} is in your book.", kind: :success, duration: 3s)
   }
 
-  if with_mark { announce_mark(pattern) }
-}
-
-fn announce_mark(pattern: Pattern) {
-  if @rolled.size == Pattern.all.size {
+  if with_mark and @rolled.size == Pattern.all.size {
     toasts.show("{pattern.title} completes your marks. Encore!", kind: :success)
-  } else {
+  } else if with_mark {
     toasts.show("{pattern.title} is rolled.", kind: :success, duration: 3s)
-  }
-}
-
-// A slot that has nothing to add is left alone, since a newer version may have written it.
-fn save() {
-  (figures, new_marks) = (copy @earned, copy @earned_marks)
-  if not @are_figures_saved { @saved.change(it => include(edit it.drawn, figures)) }
-  if not @are_marks_saved {
-    @saved_marks.change(it => include(edit it.rolled, new_marks))
   }
 }
