@@ -66,15 +66,25 @@ view Hint(pattern: Pattern) {
       </p>
       <div class="pair">
         match hint.side {
-          :rub => <button disabled={hint.is_met} on.click={help.set_up_figure(pattern)}>
-            "Set it up for me"
-          </button>
+          :rub => <SetUpButton pattern={pattern}/>
           :roll => <RollButton/>
         }
         <button on.click={hint.put_away()}>"Put away"</button>
       </div>
     </tabs.Panel>
   </div>
+}
+
+view SetUpButton(pattern: Pattern) {
+  <button
+    disabled={hint.is_met}
+    on.click={
+      hint.follow()
+      help.start_for_a_figure(pattern)
+    }
+  >
+    "Set it up for me"
+  </button>
 }
 
 // It's one button for both jobs, so that it keeps the focus.

@@ -20,16 +20,15 @@ var was_slowed = false
 
 // What starts it
 
-// This is "Set it up for me", which replaces any help that's under way.
-pub fn set_up_figure(pattern: Pattern) {
+// A figure's help starts once "Set it up for me" has set it up, and replaces any that's under way.
+pub fn start_for_a_figure(pattern: Pattern) {
   call_off()
-  hint.follow()
   see_through(pattern)
 }
 
 // The guest rests the fingers, so a mark's help starts when its hint is met. If they take over
-// while it's still met, this stops until the old help has been called off, and then starts it
-// afresh.
+// while it's still met, this stops, `notice_taking_over` calls off the old help, and this starts it
+// afresh. Tasks are checked in the order that they're written, so this one has to come first.
 task start_for_a_mark {
   run while hint.is_met and hint.side == :roll and not @is_taken_over
 
