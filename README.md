@@ -23,7 +23,7 @@ one has been tried only in Chromium, which the tests need too.
    reads "Rubbing at half past 2: Star anise, 564 Hz". On a first visit, a message says
    "Star anise is in your book." within a few seconds.
 2. Press the gong's rim at 3 o'clock. The grains run into a cross, and the caption reads
-   "Rubbing at 3 o’clock: Hot cross bun, 111 Hz". In about ten seconds or less, you'll see
+   "Rubbing at 3 o’clock: Hot cross bun, 111 Hz". Within ten seconds, you'll see
    "Hot cross bun is in your book."
 3. Choose Waffle in the book, which is the ninth figure, and press "Set it up for me". That moves
    the bow and rests a finger. You'll soon see "Waffle is in your book.", and the book's heading
